@@ -1,0 +1,68 @@
+import ./detail { Spacing }
+import ./face { Face }
+import ./film { Film }
+import ./geometry { Point, Pose, point }
+import ./secret { Alignment }
+
+// Neither face is symmetrical, so a flip or a swap would show.
+fn halves(spacing: Spacing, seed: u16) -> Design {
+  first = Face.inked_where((x, _) => x < 85)
+  second = Face.inked_where((_, y) => y < 85)
+  Design { first, second, spacing, seed }
+}
+
+// How much is dark in a square that is centered on a cell of the pad, and is `width` dots wide.
+fn percent_dark(films: Films, alignment: Alignment, cell: (Int, Int), width: Int = 100) -> Int {
+  pivot = point(340.0, 970.0)
+  back_at = films.back.placed(Pose { rivet: pivot.minus(alignment.pivot) })
+  front_at = films.front.placed(Pose { rivet: pivot, tilt: F64(alignment.turn) })
+  var dark = 0
+  for y in 4 * cell.1 - width / 2..4 * cell.1 + width / 2 {
+    for x in 4 * cell.0 - width / 2..4 * cell.0 + width / 2 {
+      if films.back.darkens(back_at, x, y) or films.front.darkens(front_at, x, y) { dark += 1 }
+    }
+  }
+
+  100 * dark / (width * width)
+}
+
+// The pad's top left, top right, bottom left and bottom right.
+fn quarters(films: Films, alignment: Alignment) -> List<Str> {
+  [(50, 50), (120, 50), (50, 120), (120, 120)].map(
+    cell => tone(percent_dark(films, alignment, cell))
+  )
+}
+
+// A dark part falls short of 100 because a turned film is sampled at whole dots.
+table tone(percent: Int) -> Str {
+  45..=56  => "light"
+  94..=100 => "dark"
+  else     => "muddled"
+}
+
+test "each face shows at its own alignment, and neither shows in one fan or in between" {
+  set_time_limit(120s)
+  (spacing, seed) = each((6, 1), (8, 2), (12, 3), (16, 4))
+  design = halves(spacing, u16(seed))
+  films = design.films()
+  (first, second) = (design.secret().alignment(:first), design.secret().alignment(:second))
+  expect quarters(films, first) == ["dark", "light", "dark", "light"]
+  expect quarters(films, second) == ["dark", "dark", "light", "light"]
+  for alone in [Films { back: films.back }, Films { front: films.front }] {
+    expect (quarters(alone, first) + quarters(alone, second)).all(it => it == "light")
+  }
+
+  expect quarters(films, Alignment { ..first, turn: 0 }).all(it => it == "muddled")
+  expect quarters(films, Alignment { ..first, pivot: Point {} }).all(it => it == "muddled")
+}
+
+test "the finest line that draws no warning shows, and one a quarter as wide is lost" {
+  set_time_limit(120s)
+  first = Face.inked_where((x, _) => 58 <= x < 62 or x == 110)
+  design = Design { first, second: Face.blank(), seed: 5 }
+  films = design.films()
+  alignment = design.secret().alignment(:first)
+  rows = List.filled_by(40, i => 45 + 2 * i)
+  expect rows.sum(y => percent_dark(films, alignment, (60, y), width: 8)) / 40 >= 90
+  expect rows.sum(y => percent_dark(films, alignment, (110, y), width: 8)) / 40 <= 68
+}
