@@ -21,7 +21,7 @@ pub fn Secret.from_seed(seed: Int) -> Secret {
 
   // The pivot is never at the back fan's rivet, which is where anyone would try first.
   side = if rng.chance(0.5) { -1.0 } else { 1.0 }
-  pivot = point(side * F64(30 + rng.below(36)), F64(rng.below(66) - 20))
+  pivot = point(side * F64(30 + rng.below(36)), F64(rng.below(46)))
   Secret { pivot, first_turn: -14 - rng.below(9), second_turn: 14 + rng.below(9) }
 }
 
