@@ -1,6 +1,5 @@
 import ./detail { Spacing }
 import ./face { Face }
-import ./film { Film }
 import ./geometry { Point, Pose, point }
 import ./secret { Alignment }
 

@@ -1,4 +1,3 @@
-import ./fan { Layer }
 import ./geometry { Pose, point }
 import ./secret { Secret }
 

@@ -1,0 +1,30 @@
+// Helpers with which page tests look at the stage.
+import test_tabs { BrowserTab, css, open_tab, wait }
+
+pub fn open_theater(address: Str = "/") -> BrowserTab {
+  tab = open_tab(address)
+  tab.set_frame_rate(2)
+  settle()
+  tab
+}
+
+pub fn settle() { wait(3s) }
+
+// Says whether a canvas is "dark", "striped" or "clear" around one of its own pixels, from a short
+// line of samples that crosses several stripes.
+pub fn tone_of(tab: BrowserTab, canvas: Str, x: F64, y: F64) -> Text {
+  width = tab.attribute(canvas, "width")?.to_float() else panic("a canvas has a width")
+  scale = tab.bounding_box(canvas).width / width
+  var dark = 0
+  for i in -6..6 {
+    opacity = tab.color_at(canvas, (x + F64(i)) * scale, (y + 2.0 * F64(i)) * scale).a
+    expect opacity == 0 or opacity == 255
+    if opacity == 255 { dark += 1 }
+  }
+
+  if dark >= 11 { "dark" } else if dark == 0 { "clear" } else { "striped" }
+}
+
+pub fn tone_at(tab: BrowserTab, x: F64, y: F64) -> Text {
+  tone_of(tab, css(".screen canvas"), x, y)
+}

@@ -1,0 +1,16 @@
+.proscenium {
+  overflow: clip;
+  border-radius: 14px;
+  box-shadow: 0 0 0 1px #0008, 0 0 0 4px var(--gilt), 0 0 90px #ffab4030;
+}
+
+.screen { position: relative; background: var(--lamplight); user-select: none }
+.screen svg { display: block; width: 100% }
+.screen :global(.overlay) { position: absolute; inset: 0; width: 100%; height: 100%; pointer-events: none }
+
+.waiting { position: absolute; inset: 40% 0 auto; color: #6b3410; font: italic 1.4rem var(--font-heading); text-align: center }
+
+/* A phone shows just the middle of the stage, so that the face is large enough to see. */
+@media (width < 40rem) {
+  .screen { width: 160%; margin-inline: -30% }
+}
