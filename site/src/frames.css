@@ -7,3 +7,4 @@
 .medallion { fill: #fff3cf; stroke: currentColor; stroke-width: 12 }
 .beading { fill: none; stroke: currentColor; stroke-width: 6; stroke-dasharray: 0 15.88 }
 .pin { fill: #fff3cf }
+.arrows { fill: none; stroke: #fff3cf; stroke-width: 6 }

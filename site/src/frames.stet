@@ -2,13 +2,13 @@
 // neither hide a stripe nor add to a face.
 import ./fan { Layer, half_spread, inner_radius, outer_radius }
 import ./geometry { Pose, polar }
+import ./grip { knob, medallion_radius }
 
 const stick_count = 11
-pub const medallion_radius = 108.0
 
 const rim_tip = polar(outer_radius + 7.0, half_spread)
 
-pub view Frame(layer: Layer, pose: Pose) {
+pub view Frame(layer: Layer, pose: Pose, can_turn: Bool) {
   <g
     class="frame frame-{layer.name}"
     transform="translate({pose.rivet.x} {pose.rivet.y}) rotate({pose.tilt})"
@@ -24,6 +24,12 @@ pub view Frame(layer: Layer, pose: Pose) {
         d="M -3 0 L -9 {-inner_radius} H 9 L 3 0 Z"
         transform="rotate({half_spread * (2.0 * F64(i) / F64(stick_count) - 1.0)})"
       />
+    }
+    if can_turn {
+      <g transform="translate({knob.x} {knob.y})">
+        <rect class="boss" x="-54" y="-24" width="108" height="56" rx="26"/>
+        <path class="arrows" d="M -32 3 H 32 M -20 -9 L -32 3 L -20 15 M 20 -9 L 32 3 L 20 15"/>
+      </g>
     }
     if layer == :back {
       <circle class="medallion" r={medallion_radius}/>

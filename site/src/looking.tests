@@ -28,3 +28,20 @@ pub fn tone_of(tab: BrowserTab, canvas: Str, x: F64, y: F64) -> Text {
 pub fn tone_at(tab: BrowserTab, x: F64, y: F64) -> Text {
   tone_of(tab, css(".screen canvas"), x, y)
 }
+
+// The tone at a cell of a face, counted from the pad's middle, once the pair is at center stage.
+pub fn tone_on_face(tab: BrowserTab, x: F64, y: F64) -> Text {
+  tone_at(tab, 1000.0 + 4.0 * x, 460.0 + 4.0 * y)
+}
+
+pub fn screen() -> Text { css(".screen > svg") }
+
+// Drags, and pauses before letting go so that it isn't a flick.
+pub fn drag(tab: BrowserTab, from: (F64, F64), to: (F64, F64)) {
+  tab.point_at(screen(), from.0, from.1)
+  tab.pointer_down()
+  tab.point_at(screen(), to.0, to.1)
+  wait(1s)
+  tab.pointer_up()
+  settle()
+}

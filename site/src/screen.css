@@ -5,7 +5,8 @@
 }
 
 .screen { position: relative; background: var(--lamplight); user-select: none }
-.screen svg { display: block; width: 100% }
+.screen svg { display: block; width: 100%; cursor: grab; touch-action: none }
+.screen svg.held { cursor: grabbing }
 .screen :global(.overlay) { position: absolute; inset: 0; width: 100%; height: 100%; pointer-events: none }
 
 .waiting { position: absolute; inset: 40% 0 auto; color: #6b3410; font: italic 1.4rem var(--font-heading); text-align: center }

@@ -1,15 +1,22 @@
 // The state of the stage.
 import worker
+import extra/gestures
 import ./bill { Bill }
 import ./design { Films }
+import ./geometry { Point, point }
+import ./grip { Grip, angle_swept, hold_at }
 import ./masks { Act }
-import ./rig { Rig }
+import ./rig { Rig, stage_width, to_ticks }
 import ./scene { Scene }
 
 const opening = Bill.act(:player)
 
 // A glide covers about two thirds of its way in this many milliseconds.
 const glide_time = 130.0
+const held_glide_time = 45.0
+
+// A flicked fan goes as far as the hand would have in this many milliseconds.
+const coasting_time = 300.0
 
 pub var playbill: List<Bill> = Act.all.map(act => Bill.act(act))
 pub var bill = opening
@@ -19,13 +26,60 @@ pub var scene = Scene.of_rig(Rig.apart(opening.secret()))
 // This is none while the fans are being woven.
 pub var films: Frozen<Films>? = none
 
+var grip: Grip? = none
+var flick = gestures.Flick.new()
+
+pub live is_held = @grip is not none
 live goal = Scene.of_rig(@rig)
 
 pub fn present(next: Bill) {
   if next != @bill { @films = none }
   @bill = next
-  @rig = Rig.apart(next.secret())
+  move_to(Rig.apart(next.secret()))
 }
+
+// Any move but a drag's own ends the drag, which would otherwise undo it.
+pub fn move_to(next: Rig) {
+  @grip = none
+  @rig = next.centered()
+}
+
+pub fn grab(event: PointerEvent) {
+  if event.button != 0 or (@grip is some(grip) and grip.pointer != event.id) { return }
+  hold = hold_at(@rig, on_stage(event)) else return
+  @grip = Grip { pointer: event.id, hold, start: @rig, from: on_stage(event) }
+  @flick = gestures.Flick.new()
+}
+
+pub fn drag(event: PointerEvent) {
+  held = grip_of(event) else return
+  @rig = held.moved_to(on_stage(event))
+  motion = gestures.Motion { x: event.x, y: event.y, dx: event.dx, dy: event.dy, pointer_count: 1 }
+  @flick.add(motion, event.time_stamp)
+}
+
+pub fn let_go(event: PointerEvent) {
+  held = grip_of(event) else return
+  move_to(@rig.flicked(if held.hold is :turn(_) { to_ticks(swing_after(event)) } else { 0 }))
+}
+
+pub fn lose_grip(event: PointerEvent) {
+  if grip_of(event) is not none { move_to(@rig) }
+}
+
+fn grip_of(event: PointerEvent) -> Grip? {
+  if @grip?.pointer == event.id { @grip } else { none }
+}
+
+fn swing_after(event: PointerEvent) -> F64 {
+  (across, down) = @flick.speed(event.time_stamp) else return 0.0
+  coast = point(across, down).times(coasting_time * dots_per_pixel(event))
+  angle_swept(@rig.pivot(), on_stage(event), on_stage(event).plus(coast))
+}
+
+fn on_stage(event: PointerEvent) -> Point { point(event.x, event.y).times(dots_per_pixel(event)) }
+
+fn dots_per_pixel(event: PointerEvent) -> F64 { F64(stage_width) / event.width }
 
 task weave_films {
   restart on @bill
@@ -43,6 +97,7 @@ task glide {
     now = await Window.next_frame()
     elapsed = now - (last_frame else (now - 16.0))
     last_frame = now
-    @scene = @scene.toward(@goal, 1.0 - (-elapsed / glide_time).exp())
+    time = if @is_held { held_glide_time } else { glide_time }
+    @scene = @scene.toward(@goal, 1.0 - (-elapsed / time).exp())
   }
 }

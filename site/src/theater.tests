@@ -1,5 +1,5 @@
-import test_tabs
-import ./looking { open_theater, settle, tone_at }
+import test_tabs { BrowserTab, wait }
+import ./looking { drag, open_theater, screen, settle, tone_at, tone_on_face }
 
 with test_tabs
 
@@ -16,4 +16,56 @@ test "another pair can be chosen, even twice" {
   settle()
   expect tab.attribute("The Fox", "aria-pressed") == "true"
   expect tone_at(tab, 300.0, 400.0) == "striped"
+}
+
+// The Player's pivot is at (-33, 11) on the back fan, which begins at (585, 1081) on the stage. The
+// front fan's pin begins at (1380, 1080), and the turn at -34. Comedy is at -17, and Tragedy at 14.
+fn pin_the_player(tab: BrowserTab) { drag(tab, (1500.0, 600.0), (712.0, 606.0)) }
+
+// Reads the pixels of the forehead, the mouth, the lower lip and a cheek.
+fn face_seen(tab: BrowserTab) -> Text {
+  spots = [(0.0, -50.0), (10.0, 38.0), (0.0, 58.0), (-52.0, 0.0)]
+  match spots.map(spot => tone_on_face(tab, spot.0, spot.1)).join(" ") {
+    "dark striped striped dark" => "Comedy"
+    "dark striped dark dark" => "Tragedy"
+    else => "nothing"
+  }
+}
+
+test "slide to the pivot, turn to one face, and flick to the other" {
+  set_time_limit(120s)
+  tab = open_theater()
+  pin_the_player(tab)
+  expect face_seen(tab) == "nothing"
+  drag(tab, (1000.0, 390.0), (1200.0, 390.0))
+  expect face_seen(tab) == "Comedy"
+
+  // The hand itself goes only 10 of the 31 degrees.
+  tab.point_at(screen(), 1000.0, 390.0)
+  tab.pointer_down()
+  for i in 1..=3 {
+    wait(16ms)
+    tab.point_at(screen(), 1000.0 + 40.0 * F64(i), 390.0)
+  }
+
+  tab.pointer_up()
+  settle()
+  expect face_seen(tab) == "Tragedy"
+}
+
+test "pulling the pin a little way out loses the face" {
+  set_time_limit(120s)
+  tab = open_theater()
+  pin_the_player(tab)
+  drag(tab, (1000.0, 390.0), (1200.0, 390.0))
+  drag(tab, (1000.0, 1090.0), (1030.0, 1090.0))
+  expect face_seen(tab) == "nothing"
+  drag(tab, (1000.0, 600.0), (975.0, 600.0))
+  expect face_seen(tab) == "Comedy"
+}
+
+test "the back fan slides too" {
+  tab = open_theater()
+  drag(tab, (300.0, 400.0), (700.0, 400.0))
+  expect tone_at(tab, 300.0, 400.0) == "clear" and tone_at(tab, 1700.0, 400.0) == "striped"
 }

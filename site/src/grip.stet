@@ -1,0 +1,48 @@
+// What a hand has taken hold of, and what moving it does.
+import ./fan { Layer, is_on_fan, outer_radius }
+import ./geometry { Point, point }
+import ./rig { Rig }
+
+pub const medallion_radius = 108.0
+pub const knob = point(0.0, -outer_radius - 38.0)
+
+const knob_reach = 85.0
+
+pub type Hold = slide(Layer) | turn(Layer)
+
+pub fn hold_at(rig: Rig, at: Point) -> Hold? {
+  if rig.is_pinned() {
+    return if at.distance_to(rig.pivot()) <= medallion_radius {
+      :slide(:front)
+    } else {
+      :turn(:front)
+    }
+  }
+
+  from_the_top = [Layer.front, Layer.back]
+  for layer in from_the_top {
+    if rig.pose(layer).to_fan(at).distance_to(knob) <= knob_reach { return :turn(layer) }
+  }
+
+  for layer in from_the_top {
+    on_fan = rig.pose(layer).to_fan(at)
+    if is_on_fan(on_fan) or on_fan.length() <= medallion_radius { return :slide(layer) }
+  }
+
+  none
+}
+
+// A drag is measured from where it began, so that a slow one can leave the pin or a face behind.
+pub data Grip { pointer: Int, hold: Hold, start: Rig, from: Point }
+
+pub fn Grip.moved_to(self, at: Point) -> Rig {
+  match @hold {
+    :slide(layer) => @start.slid(layer, at.minus(@from))
+    :turn(layer) => @start.turned(layer, angle_swept(@start.pose(layer).rivet, @from, at))
+  }
+}
+
+// The shorter way round, from -180 to 180.
+pub fn angle_swept(center: Point, from: Point, to: Point) -> F64 {
+  (to.minus(center).angle() - from.minus(center).angle() + 180.0).floor_mod(360.0) - 180.0
+}
