@@ -22,3 +22,9 @@ pub fn Bill.title(self) -> Text {
     :act(act) => act.title
   }
 }
+
+pub fn Bill.name_of(self, expression: Expression) -> Text {
+  match self {
+    :act(act) => if expression == :first { act.first_name } else { act.second_name }
+  }
+}

@@ -9,6 +9,8 @@
 .screen svg.held { cursor: grabbing }
 .screen :global(.overlay) { position: absolute; inset: 0; width: 100%; height: 100%; pointer-events: none }
 
+.pivot-mark { fill: var(--front-fan); stroke: var(--front-fan); stroke-opacity: 0.3; stroke-width: 26 }
+
 .waiting { position: absolute; inset: 40% 0 auto; color: #6b3410; font: italic 1.4rem var(--font-heading); text-align: center }
 
 /* A phone shows just the middle of the stage, so that the face is large enough to see. */

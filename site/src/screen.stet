@@ -6,6 +6,11 @@ import ./rig { stage_height, stage_width }
 import ./stage
 
 pub view Screen() {
+  live description = match stage.seen {
+    some(expression) => "The stripes form a mask: {stage.bill.name_of(expression)}"
+    none => "Two fans of wavy stripes"
+  }
+
   <div class="proscenium">
     <div class="screen">
       <svg
@@ -24,6 +29,10 @@ pub view Screen() {
             can_turn={layer == :front or not stage.rig.is_pinned()}
           />
         }
+        if stage.is_pivot_marked and not stage.rig.is_pinned() {
+          pivot = stage.scene.back.to_stage(stage.rig.secret.pivot)
+          <circle class="pivot-mark" cx={pivot.x} cy={pivot.y} r="14"/>
+        }
       </svg>
       if stage.films is some(films) {
         <Overlay
@@ -31,7 +40,7 @@ pub view Screen() {
           scene={stage.scene}
           width={stage_width}
           height={stage_height}
-          label="Two fans of wavy stripes"
+          label={@description}
         />
       } else {
         <p class="waiting">"Weaving the stripes…"</p>

@@ -8,6 +8,7 @@ import ./grip { Grip, angle_swept, hold_at }
 import ./masks { Act }
 import ./rig { Rig, stage_width, to_ticks }
 import ./scene { Scene }
+import ./secret { Expression }
 
 const opening = Bill.act(:player)
 
@@ -18,6 +19,14 @@ const held_glide_time = 45.0
 // A flicked fan goes as far as the hand would have in this many milliseconds.
 const coasting_time = 300.0
 
+// Help comes a little at a time.
+pub table Offer | label: Str {
+  mark          | "Mark the pivot"
+  pin           | "Pin it for me"
+  find          | "Find a face for me"
+  go_on         | "Next pair"
+}
+
 pub var playbill: List<Bill> = Act.all.map(act => Bill.act(act))
 pub var bill = opening
 pub var rig = Rig.apart(opening.secret())
@@ -26,17 +35,55 @@ pub var scene = Scene.of_rig(Rig.apart(opening.secret()))
 // This is none while the fans are being woven.
 pub var films: Frozen<Films>? = none
 
+pub var is_pivot_marked = false
+var found: List<(Bill, Expression)> = []
 var grip: Grip? = none
 var flick = gestures.Flick.new()
 
 pub live is_held = @grip is not none
 live goal = Scene.of_rig(@rig)
 
+// A face has to be on the screen to count, so one that the fan only swept past doesn't.
+pub live seen = if @scene == @goal and @films is not none { @rig.showing() } else { none }
+pub live sought = Expression.all.filter(expression => not @found.has((@bill, expression)))
+
+pub live offer: Offer = if @sought.is_empty() {
+  :go_on
+} else if @rig.is_pinned() {
+  :find
+} else if @is_pivot_marked {
+  :pin
+} else {
+  :mark
+}
+
+pub fn is_solved(pair: Bill) -> Bool { Expression.all.all(it => @found.has((pair, it))) }
+
 pub fn present(next: Bill) {
   if next != @bill { @films = none }
   @bill = next
+  @is_pivot_marked = false
   move_to(Rig.apart(next.secret()))
 }
+
+pub fn start_over() {
+  current = @bill
+  @found.retain(find => find.0 != current)
+  present(current)
+}
+
+pub fn help() {
+  match @offer {
+    :mark => @is_pivot_marked = true
+    :pin => move_to(@rig.pinned())
+    :find => show(@sought[0])
+    :go_on => present(@playbill[((@playbill.find(@bill) else -1) + 1) % @playbill.size])
+  }
+}
+
+pub fn show(expression: Expression) { move_to(@rig.aligned(expression)) }
+
+pub fn turn_to(degrees: Int) { move_to(@rig.turned(:front, F64(degrees) - @rig.turn())) }
 
 // Any move but a drag's own ends the drag, which would otherwise undo it.
 pub fn move_to(next: Rig) {
@@ -86,6 +133,12 @@ task weave_films {
 
   wanted = @bill
   @films = Frozen.of(await worker.run(() => wanted.design().films()) else wanted.design().films())
+}
+
+task record_finds {
+  restart on @seen
+
+  if @seen is some(expression) and @sought.has(expression) { @found.push((@bill, expression)) }
 }
 
 task glide {

@@ -1,4 +1,6 @@
 // The player's half of the page.
+import icons { Icon }
+import ./prompter { Prompter }
 import ./screen { Screen }
 import ./stage
 
@@ -6,6 +8,7 @@ pub view Theater() {
   <div class="theater">
     <Playbill/>
     <Screen/>
+    <Prompter/>
   </div>
 }
 
@@ -14,6 +17,9 @@ view Playbill() {
     for i, bill in stage.playbill key i {
       <button class="ghost" aria-pressed={bill == stage.bill} on.click={stage.present(bill)}>
         {bill.title()}
+        if stage.is_solved(bill) {
+          <Icon name={icons.check}/><span class="sr-only">" (solved)"</span>
+        }
       </button>
     }
   </div>

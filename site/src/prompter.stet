@@ -1,0 +1,89 @@
+// The panel beside the stage, which says what to do next and records what has been found.
+import icons { Icon }
+import ./rig { furthest_turn }
+import ./secret { Expression }
+import ./stage
+import ./warmth { warmth, word_for }
+import ./wording { describe_pivot, describe_turn }
+
+pub view Prompter() {
+  <aside class="prompter">
+    <div class="cue" role="status"><Cue/></div>
+    <Gauges/>
+    <ul class="finds" aria-label="Expressions">
+      for expression in Expression.all { <li><Find expression={expression}/></li> }
+    </ul>
+    <div class="row">
+      <button on.click={stage.help()}>{stage.offer.label}</button>
+      <button class="ghost" on.click={stage.start_over()}>"Start over"</button>
+    </div>
+  </aside>
+}
+
+view Cue() {
+  if stage.seen is some(expression) {
+    <h2 class="revealed">{stage.bill.name_of(expression)}</h2>
+    if stage.sought.is_empty() {
+      <p>"You've found both. Flick between them, or try another pair."</p>
+    } else {
+      <p>
+        "The same stripes hide another face. Flick the red fan {if expression == :first { "right" } else { "left" }}."
+      </p>
+    }
+  } else if stage.rig.is_pinned() {
+    <h2>"Find the angle"</h2>
+    <p>"The pin has dropped in. Now drag sideways, slowly, until the bands melt together."</p>
+  } else {
+    <h2>"Find the pivot"</h2>
+    <p>"Drag the red fan over the green one. Its pin fits somewhere in the round medallion."</p>
+  }
+}
+
+view Gauges() {
+  live percent =
+    warmth(stage.rig, if stage.sought.is_empty() { Expression.all[..] } else { stage.sought[..] })
+  live degrees = stage.rig.turn().round().to_int_clamped(-furthest_turn, furthest_turn)
+
+  <div class="gauge">
+    <span>"How close"</span>
+    <b id="warmth">{word_for(@percent)}</b>
+    <div class="heat" role="meter" aria-label="How close" aria-valuenow={@percent}>
+      <div style.width="{100 - @percent}%"></div>
+    </div>
+  </div>
+  <div class="gauge">
+    <span>"Angle"</span>
+    <b id="angle">{describe_turn(stage.rig.turn())}</b>
+    <input
+      type="range"
+      aria-label="Angle"
+      min={-furthest_turn}
+      max={furthest_turn}
+      value={@degrees}
+      on.input={stage.turn_to(value)}
+    />
+  </div>
+}
+
+view Find(expression: Expression) {
+  if stage.sought.has(expression) {
+    <div class="find hidden-face">
+      <Icon name={icons.venetian_mask}/>
+      <span>"Still hidden"</span>
+    </div>
+  } else {
+    alignment = stage.rig.secret.alignment(expression)
+    name = stage.bill.name_of(expression)
+    <button
+      class="plain find"
+      aria-pressed={stage.seen == expression}
+      on.click={stage.show(expression)}
+    >
+      <Icon name={icons.drama}/>
+      <span>
+        <b>"{name}, {describe_turn(F64(alignment.turn))}"</b>
+        <small>"Pin {describe_pivot(alignment.pivot)}"</small>
+      </span>
+    </button>
+  }
+}

@@ -1,0 +1,89 @@
+import test_tabs { BrowserTab, css }
+import ./looking { drag, open_theater, screen, settle }
+
+with test_tabs
+
+fn readings(tab: BrowserTab) -> List<Text> { tab.texts(css(".cue h2, #warmth, #angle")) }
+
+fn finds(tab: BrowserTab) -> List<Text> { tab.texts(css(".finds li")) }
+
+fn open_pinned() -> BrowserTab {
+  tab = open_theater()
+  tab.click("Mark the pivot")
+  tab.click("Pin it for me")
+  settle()
+  tab
+}
+
+test "help leads through the whole game, and each face's alignment is recorded" {
+  tab = open_pinned()
+  expect readings(tab) == ["Find the angle", "Cool", "34° left"]
+  tab.click("Find a face for me")
+  settle()
+  expect readings(tab) == ["Comedy", "There!", "17° left"]
+  expect tab.has_text(css(".cue"), "Flick the red fan right.")
+  expect finds(tab) == ["Comedy, 17° left Pin 3.3 mm left, 1.1 mm down", "Still hidden"]
+  tab.click("Find a face for me")
+  settle()
+  expect finds(tab)[1] == "Tragedy, 14° right Pin 3.3 mm left, 1.1 mm down"
+
+  tab.click("Next pair")
+  expect tab.attribute("The Fox", "aria-pressed") == "true"
+  expect finds(tab) == ["Still hidden", "Still hidden"]
+  tab.click("The Player (solved)")
+  tab.click(css(".finds button", showing: "Tragedy"))
+  settle()
+  expect readings(tab) == ["Tragedy", "There!", "14° right"]
+
+  tab.click("Start over")
+  settle()
+  expect readings(tab) == ["Find the pivot", "Cold", "34° left"]
+  expect finds(tab) == ["Still hidden", "Still hidden"]
+}
+
+test "the right angle finds nothing until the pin is on the marked pivot" {
+  tab = open_theater()
+  tab.type("Angle", "14")
+  drag(tab, (1380.0, 1080.0), (620.0, 1080.0))
+  expect readings(tab) == ["Find the pivot", "Hot", "14° right"]
+  tab.click("Mark the pivot")
+  expect tab.attribute(css(".pivot-mark"), "cx")?.to_float()?.round() == 585.0
+  expect tab.attribute(css(".pivot-mark"), "cy")?.to_float()?.round() == 1081.0
+  drag(tab, (620.0, 1080.0), (585.0, 1081.0))
+  expect readings(tab)[0] == "Tragedy"
+}
+
+test "the gauge points to the face that is still hidden" {
+  tab = open_pinned()
+  tab.type("Angle", "-15")
+  expect readings(tab)[1] == "Hot"
+  tab.type("Angle", "-17")
+  settle()
+  tab.type("Angle", "-15")
+  expect readings(tab)[1] == "Cold"
+}
+
+test "a second finger is ignored, and an interrupted touch lets go" {
+  tab = open_pinned()
+  tab.finger_down(screen(), 1000.0, 390.0)
+  tab.finger_down(screen(), 300.0, 900.0, finger: 2)
+  tab.finger_move(screen(), 600.0, 300.0, finger: 2)
+  tab.finger_up(finger: 2)
+  expect readings(tab)[2] == "34° left"
+  tab.finger_move(screen(), 1214.0, 390.0)
+  tab.cancel_touch()
+  settle()
+  expect readings(tab)[0] == "Comedy"
+  drag(tab, (1000.0, 390.0), (1420.0, 390.0))
+  expect readings(tab)[0] == "Tragedy"
+}
+
+test "starting over in the middle of a drag ends the drag" {
+  tab = open_pinned()
+  tab.point_at(screen(), 1000.0, 390.0)
+  tab.pointer_down()
+  tab.press_in("Start over", "enter")
+  tab.point_at(screen(), 1214.0, 390.0)
+  tab.pointer_up()
+  expect readings(tab) == ["Find the pivot", "Cold", "34° left"]
+}
