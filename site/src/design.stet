@@ -1,7 +1,7 @@
 // From two faces to a finished pair of fans.
 import ./detail { Spacing, usual_spacing }
 import ./face { Face }
-import ./fan { Fan }
+import ./fan { Fan, Layer }
 import ./film { Film }
 import ./geometry { Point }
 import ./ripple { rippled_start }
@@ -33,4 +33,8 @@ pub data Films { back: Film = Film.blank(), front: Film = Film.blank() }
 pub fn Design.films(self) -> Films {
   (back, front) = @fans()
   Films { back: back.to_film(), front: front.to_film() }
+}
+
+pub fn Films.without(self, layer: Layer) -> Films {
+  if layer == :back { Films { front: @front } } else { Films { back: @back } }
 }

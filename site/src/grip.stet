@@ -10,7 +10,7 @@ const knob_reach = 85.0
 
 pub type Hold = slide(Layer) | turn(Layer)
 
-pub fn hold_at(rig: Rig, at: Point) -> Hold? {
+pub fn hold_at(rig: Rig, at: Point, lifted: Layer? = none) -> Hold? {
   if rig.is_pinned() {
     return if at.distance_to(rig.pivot()) <= medallion_radius {
       :slide(:front)
@@ -19,7 +19,7 @@ pub fn hold_at(rig: Rig, at: Point) -> Hold? {
     }
   }
 
-  from_the_top = [Layer.front, Layer.back]
+  from_the_top = [Layer.front, Layer.back].filter(layer => layer != lifted)
   for layer in from_the_top {
     if rig.pose(layer).to_fan(at).distance_to(knob) <= knob_reach { return :turn(layer) }
   }

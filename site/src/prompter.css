@@ -19,3 +19,7 @@
 .find small { display: block; color: var(--muted-foreground) }
 .find[aria-pressed="true"] { color: #ffd98a; background: #ffab4022 }
 .hidden-face { border: 1px dashed #ffffff38; color: var(--muted-foreground) }
+
+.segmented { display: flex; width: 100% }
+.segmented button { flex: auto }
+summary { color: var(--muted-foreground); font-weight: normal }

@@ -1,8 +1,10 @@
 // The panel beside the stage, which says what to do next and records what has been found.
 import icons { Icon }
+import widgets/shortcuts
 import ./rig { furthest_turn }
 import ./secret { Expression }
 import ./stage
+import ./stage_keys
 import ./warmth { warmth, word_for }
 import ./wording { describe_pivot, describe_turn }
 
@@ -13,10 +15,15 @@ pub view Prompter() {
     <ul class="finds" aria-label="Expressions">
       for expression in Expression.all { <li><Find expression={expression}/></li> }
     </ul>
+    <Lifter/>
     <div class="row">
       <button on.click={stage.help()}>{stage.offer.label}</button>
       <button class="ghost" on.click={stage.start_over()}>"Start over"</button>
     </div>
+    <details class="wide-only">
+      <summary>"Keys, when the stage has the focus"</summary>
+      <shortcuts.Sheet commands={stage_keys.commands()}/>
+    </details>
   </aside>
 }
 
@@ -62,6 +69,16 @@ view Gauges() {
       value={@degrees}
       on.input={stage.turn_to(value)}
     />
+  </div>
+}
+
+view Lifter() {
+  <div class="segmented" role="group" aria-label="Fans to show">
+    <button aria-pressed={stage.lifted is none} on.click={stage.lift(none)}>"Both"</button>
+    <button aria-pressed={stage.lifted == :front} on.click={stage.lift(:front)}>
+      "Green only"
+    </button>
+    <button aria-pressed={stage.lifted == :back} on.click={stage.lift(:back)}>"Red only"</button>
   </div>
 }
 

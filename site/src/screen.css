@@ -4,6 +4,8 @@
   box-shadow: 0 0 0 1px #0008, 0 0 0 4px var(--gilt), 0 0 90px #ffab4030;
 }
 
+.proscenium:focus-visible { outline-offset: 6px }
+
 .screen { position: relative; background: var(--lamplight); user-select: none }
 .screen svg { display: block; width: 100%; cursor: grab; touch-action: none }
 .screen svg.held { cursor: grabbing }

@@ -3,6 +3,7 @@ import worker
 import extra/gestures
 import ./bill { Bill }
 import ./design { Films }
+import ./fan { Layer }
 import ./geometry { Point, point }
 import ./grip { Grip, angle_swept, hold_at }
 import ./masks { Act }
@@ -35,6 +36,9 @@ pub var scene = Scene.of_rig(Rig.apart(opening.secret()))
 // This is none while the fans are being woven.
 pub var films: Frozen<Films>? = none
 
+// A doubter can lift one fan off the stage, to see that the other has no face in it.
+pub var lifted: Layer? = none
+
 pub var is_pivot_marked = false
 var found: List<(Bill, Expression)> = []
 var grip: Grip? = none
@@ -44,7 +48,12 @@ pub live is_held = @grip is not none
 live goal = Scene.of_rig(@rig)
 
 // A face has to be on the screen to count, so one that the fan only swept past doesn't.
-pub live seen = if @scene == @goal and @films is not none { @rig.showing() } else { none }
+pub live seen = if @scene.overlaps_like(@goal) and @films is not none and @lifted is none {
+  @rig.showing()
+} else {
+  none
+}
+
 pub live sought = Expression.all.filter(expression => not @found.has((@bill, expression)))
 
 pub live offer: Offer = if @sought.is_empty() {
@@ -63,6 +72,7 @@ pub fn present(next: Bill) {
   if next != @bill { @films = none }
   @bill = next
   @is_pivot_marked = false
+  @lifted = none
   move_to(Rig.apart(next.secret()))
 }
 
@@ -81,7 +91,12 @@ pub fn help() {
   }
 }
 
-pub fn show(expression: Expression) { move_to(@rig.aligned(expression)) }
+pub fn show(expression: Expression) {
+  @lifted = none
+  move_to(@rig.aligned(expression))
+}
+
+pub fn lift(layer: Layer?) { @lifted = layer }
 
 pub fn turn_to(degrees: Int) { move_to(@rig.turned(:front, F64(degrees) - @rig.turn())) }
 
@@ -93,7 +108,7 @@ pub fn move_to(next: Rig) {
 
 pub fn grab(event: PointerEvent) {
   if event.button != 0 or (@grip is some(grip) and grip.pointer != event.id) { return }
-  hold = hold_at(@rig, on_stage(event)) else return
+  hold = hold_at(@rig, on_stage(event), lifted: @lifted) else return
   @grip = Grip { pointer: event.id, hold, start: @rig, from: on_stage(event) }
   @flick = gestures.Flick.new()
 }
@@ -144,7 +159,11 @@ task record_finds {
 task glide {
   run while @scene != @goal
 
-  if Window.matches_media("(prefers-reduced-motion: reduce)") { @scene = @goal }
+  if Window.matches_media("(prefers-reduced-motion: reduce)") {
+    @scene = @goal
+    return
+  }
+
   var last_frame: F64? = none
   loop {
     now = await Window.next_frame()

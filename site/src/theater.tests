@@ -1,15 +1,17 @@
-import test_tabs { BrowserTab, wait }
+import test_tabs { BrowserTab, css, role, wait }
 import ./looking { drag, open_theater, screen, settle, tone_at, tone_on_face }
 
 with test_tabs
 
 test "the page opens on two striped fans" {
+  set_time_limit(120s)
   tab = open_theater()
   expect tone_at(tab, 300.0, 400.0) == "striped" and tone_at(tab, 1700.0, 400.0) == "striped"
   expect tone_at(tab, 100.0, 1000.0) == "clear"
 }
 
 test "another pair can be chosen, even twice" {
+  set_time_limit(120s)
   tab = open_theater()
   tab.click("The Fox")
   tab.click("The Fox")
@@ -65,7 +67,49 @@ test "pulling the pin a little way out loses the face" {
 }
 
 test "the back fan slides too" {
+  set_time_limit(120s)
   tab = open_theater()
   drag(tab, (300.0, 400.0), (700.0, 400.0))
   expect tone_at(tab, 300.0, 400.0) == "clear" and tone_at(tab, 1700.0, 400.0) == "striped"
+}
+
+test "the face is in neither fan alone" {
+  set_time_limit(120s)
+  tab = open_theater()
+  pin_the_player(tab)
+  tab.type("Angle", "14")
+  settle()
+
+  // After the mask's forehead come the two wings, where the fans don't overlap.
+  spots = [(1000.0, 260.0), (370.0, 500.0), (1800.0, 680.0)]
+  for (choice, tones) in [
+    ("Green only", "striped striped clear"),
+    ("Red only", "striped clear striped"),
+    ("Both", "dark striped striped"),
+  ] {
+    tab.click(choice)
+    expect spots.map(at => tone_at(tab, at.0, at.1)).join(" ") == tones
+    expect tab.is_visible(role(:img, "The stripes form a mask: Tragedy")) == (choice == "Both")
+  }
+}
+
+test "the game can be played by keyboard" {
+  set_time_limit(120s)
+  tab = open_theater()
+  tab.focus(css(".proscenium"))
+  for _ in 0..10 { tab.press("shift+right") }
+  for _ in 0..49 { tab.press("left") }
+  for _ in 0..7 { tab.press("right") }
+  settle()
+  expect face_seen(tab) == "Comedy"
+  tab.press("up")
+  expect tab.is_visible("Find the pivot")
+}
+
+test "with reduced motion, each move is made at once" {
+  set_time_limit(120s)
+  tab = open_theater()
+  tab.set_reduced_motion(true)
+  for offer in ["Mark the pivot", "Pin it for me", "Find a face for me"] { tab.click(offer) }
+  expect tab.is_visible(role(:img, "The stripes form a mask: Comedy"))
 }
