@@ -19,3 +19,7 @@
 .marquee { display: flex; flex-wrap: wrap; align-items: center; justify-content: space-between; gap: 0.25rem 2rem; padding-block: 0.9rem 0.6rem }
 .marquee h1 { margin: 0; color: #ffd98a; font: 2rem var(--font-heading) }
 .marquee em { color: var(--muted-foreground); font-size: 0.7em }
+.marquee [role="tablist"] { margin: 0 }
+.marquee [role="tab"] { font: 1.15rem var(--font-heading) }
+
+[role="tabpanel"] { margin: 0; padding: 0 }

@@ -1,10 +1,59 @@
+import widgets/shortcuts
+import widgets/tabs
+import ./draft
+import ./stage
 import ./theater { Theater }
+import ./workshop { Workshop }
+
+table Room | label: Str {
+  theater  | "Find the faces"
+  workshop | "Make your own"
+}
+
+type Step = back | forward
+
+const undo_keys: List<shortcuts.Command<Step>> = [
+  shortcuts.Command { id: Step.back, label: "Undo", keys: "mod+z" },
+  shortcuts.Command { id: Step.forward, label: "Redo", keys: "mod+shift+z" },
+]
+
+var room = Room.theater
+var listener = shortcuts.Listener()
+
+// A drag whose element goes away never hears that it has ended, so it's ended here.
+fn enter(next: Room) {
+  draft.drop_stroke()
+  stage.move_to(stage.rig)
+  @room = next
+}
+
+fn press(key: KeyEvent) {
+  if @room == :workshop and @listener.press(key, undo_keys) is some(step) {
+    if step == :back { draft.step_back() } else { draft.step_forward() }
+  }
+}
 
 view Page() {
-  <div class="house dark">
+  <div class="house dark" on.keydown={press(event)}>
     <header class="marquee">
       <h1>"The Face " <em>"in the"</em> " Fans"</h1>
+      <tabs.Tabs
+        id="rooms"
+        aria-label="Rooms"
+        items={Room.all}
+        selected={@room}
+        on.select={enter(value)}
+      >
+        view label(tab) { {tab.label} }
+      </tabs.Tabs>
     </header>
-    <main><Theater/></main>
+    <main>
+      <tabs.Panel id="rooms">
+        match @room {
+          :theater => <Theater/>
+          :workshop => <Workshop/>
+        }
+      </tabs.Panel>
+    </main>
   </div>
 }

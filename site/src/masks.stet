@@ -23,6 +23,9 @@ pub fn Act.design(self) -> Design {
   Design { first: mask(head + first), second: mask(head + second), seed: @seed }
 }
 
+// What a maker finds on the pads at first.
+pub fn sample_design() -> Design { Design { first: mask(smile), second: mask(gasp), seed: 55 } }
+
 // A head with no features, for a maker to start from.
 pub fn blank_mask() -> Face { mask([shield]) }
 
@@ -113,6 +116,17 @@ const woe: List<Mark> = [
   ink("M 10,-7 Q 20,3 36,5 Q 30,18 18,14 Q 9,9 10,-7"),
   ink("M 27,21 Q 38,39 27,40 Q 16,39 27,21", half: :right),
   ink("M 0,42 Q 18,42 21,60 Q 10,54 0,55"),
+]
+
+const smile: List<Mark> = [
+  ink("M 15,-16 Q 31,-58 49,-16 Q 31,-30 15,-16"),
+  ink("M 0,25 Q 32,25 54,6 Q 46,60 0,60"),
+]
+
+const gasp: List<Mark> = [
+  ink("M 13,-52 Q 32,-72 50,-45 Q 32,-54 13,-52"),
+  ink("M 17,-20 Q 17,-38 30,-38 Q 43,-38 43,-20 Q 43,-3 30,-3 Q 17,-3 17,-20"),
+  ink("M 0,14 Q 21,15 21,41 Q 21,68 0,68"),
 ]
 
 test "no mask has detail too fine for its stripes, and its two faces differ boldly" {

@@ -1,0 +1,105 @@
+// The state of the maker's own design, which is saved after each change.
+import storage
+import extra/undo
+import ./code { from_code, to_code }
+import ./design { Design }
+import ./face { Face, cells_across, mirrored }
+import ./geometry { Point, point }
+import ./masks { sample_design }
+import ./secret { Expression }
+
+// The width is in cells.
+pub data Brush { is_ink: Bool = true, width: Int = 10, is_mirrored: Bool = true }
+
+// A stroke is drawn on a copy of its face, and joins the design as one step when it ends.
+type Stroke { pointer: Int, expression: Expression, face: Face, last: Point }
+
+pub var brush = Brush {}
+var stroke: Stroke? = none
+var history = undo.History<Text>.new(max_steps: 200)
+
+live saved = storage.slot("design", "", on.outside_change: forget_history())
+
+pub live design = from_code(@saved.value) else sample_design()
+pub live can_undo = @history.can_undo()
+pub live can_redo = @history.can_redo()
+
+pub fn face_on_pad(expression: Expression) -> Face {
+  if @stroke is some(stroke) and stroke.expression == expression { return stroke.face }
+  @design.face(expression)
+}
+
+pub fn choose_brush(next: Brush) { @brush = next }
+
+pub fn set_face(expression: Expression, face: Face) {
+  var next = copy @design
+  edit replaced = next.face(expression)
+  replaced = face
+  set_design(next)
+}
+
+pub fn set_design(next: Design) {
+  @stroke = none
+  if next == @design { return }
+  @history.record(@saved.value)
+  @saved.set(to_code(next))
+}
+
+// In the middle of a stroke, this takes back just that stroke.
+pub fn step_back() {
+  if @stroke.take() is not none { return }
+  var code = copy @saved.value
+  if @history.undo(edit code) { @saved.set(code) }
+}
+
+pub fn step_forward() {
+  @stroke = none
+  var code = copy @saved.value
+  if @history.redo(edit code) { @saved.set(code) }
+}
+
+fn forget_history() {
+  @stroke = none
+  @history.clear()
+}
+
+pub fn begin_stroke(expression: Expression, event: PointerEvent) {
+  if event.button != 0 or (@stroke is some(stroke) and stroke.pointer != event.id) { return }
+  @stroke = Stroke {
+    pointer: event.id,
+    expression,
+    face: @design.face(expression),
+    last: on_pad(event),
+  }
+
+  extend_stroke(expression, event)
+}
+
+pub fn extend_stroke(expression: Expression, event: PointerEvent) {
+  (tool, to) = (@brush, on_pad(event))
+  if @stroke?.pointer != event.id or @stroke?.expression != expression { return }
+  if edit @stroke is some(stroke) {
+    stroke.face.stroke(stroke.last, to, F64(tool.width), tool.is_ink)
+    if tool.is_mirrored {
+      stroke.face.stroke(mirrored(stroke.last), mirrored(to), F64(tool.width), tool.is_ink)
+    }
+
+    stroke.last = to
+  }
+}
+
+pub fn end_stroke(event: PointerEvent) {
+  if @stroke?.pointer == event.id and @stroke.take() is some(done) {
+    set_face(done.expression, done.face)
+  }
+}
+
+pub fn drop_stroke() { @stroke = none }
+
+pub fn cancel_stroke(event: PointerEvent) {
+  if @stroke?.pointer == event.id { @stroke = none }
+}
+
+fn on_pad(event: PointerEvent) -> Point {
+  point(event.x, event.y).times(F64(cells_across) / event.width)
+}

@@ -1,0 +1,55 @@
+// The brush's settings, and Undo.
+import icons { Icon }
+import ./draft { Brush }
+import ./face { dots_per_cell }
+import ./wording { millimeters }
+
+pub view Toolbox() {
+  live brush = draft.brush
+
+  <div class="toolbox">
+    <div class="segmented" role="group" aria-label="Tool">
+      <button
+        aria-pressed={@brush.is_ink}
+        on.click={draft.choose_brush(Brush { ..@brush, is_ink: true })}
+      >
+        <Icon name={icons.brush}/>"Ink"
+      </button>
+      <button
+        aria-pressed={not @brush.is_ink}
+        on.click={draft.choose_brush(Brush { ..@brush, is_ink: false })}
+      >
+        <Icon name={icons.eraser}/>"Erase"
+      </button>
+    </div>
+    <div class="slider">
+      "Brush"
+      <input
+        type="range"
+        aria-label="Brush"
+        min="2"
+        max="30"
+        value={@brush.width}
+        on.input={draft.choose_brush(Brush { ..@brush, width: value })}
+      />
+      <b>{millimeters(F64(@brush.width * dots_per_cell))}</b>
+    </div>
+    <label>
+      <input
+        type="checkbox"
+        role="switch"
+        checked={@brush.is_mirrored}
+        on.change={draft.choose_brush(Brush { ..@brush, is_mirrored: checked })}
+      />
+      "Mirror"
+    </label>
+    <div class="row">
+      <button class="ghost" disabled={not draft.can_undo} on.click={draft.step_back()}>
+        <Icon name={icons.undo_2}/>"Undo"
+      </button>
+      <button class="ghost" disabled={not draft.can_redo} on.click={draft.step_forward()}>
+        <Icon name={icons.redo_2}/>"Redo"
+      </button>
+    </div>
+  </div>
+}

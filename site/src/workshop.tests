@@ -1,0 +1,64 @@
+import test_tabs { in_row }
+import ./making { color_on_pad, draw_line, open_empty_workshop, open_workshop, pad, point_on_pad }
+
+with test_tabs
+
+test "the brush inks one pad, mirrors, and erases" {
+  set_time_limit(120s)
+  tab = open_empty_workshop()
+  draw_line(tab, "second", (50.0, 40.0), (50.0, 100.0))
+  expect [50.0, 57.0, 119.0].map(x => color_on_pad(tab, "second", x, 70.0))
+    == ["ink", "paper", "ink"]
+  expect color_on_pad(tab, "first", 50.0, 70.0) == "paper"
+  tab.click("Mirror")
+  tab.click("Erase")
+  draw_line(tab, "second", (50.0, 70.0), (50.0, 70.0))
+  expect [50.0, 119.0].map(x => color_on_pad(tab, "second", x, 70.0)) == ["paper", "ink"]
+}
+
+test "a stroke is one step to undo, and the drawing outlasts a reload" {
+  set_time_limit(120s)
+  tab = open_empty_workshop()
+  draw_line(tab, "first", (50.0, 40.0), (50.0, 100.0))
+  tab.press("ctrl+z")
+  expect color_on_pad(tab, "first", 50.0, 40.0) == "paper"
+  tab.click("Redo")
+  tab.reload()
+  tab.click("Make your own")
+  expect color_on_pad(tab, "first", 50.0, 90.0) == "ink"
+}
+
+test "a stroke that is interrupted leaves no mark" {
+  set_time_limit(120s)
+  tab = open_empty_workshop()
+  tab.finger_down(pad("first"), 140.0, 140.0)
+  expect color_on_pad(tab, "first", 85.0, 85.0) == "ink"
+  tab.cancel_touch()
+  expect color_on_pad(tab, "first", 85.0, 85.0) == "paper"
+
+  point_on_pad(tab, "first", 85.0, 85.0)
+  tab.pointer_down()
+  tab.press_in("Make your own", "left")
+  tab.pointer_up()
+  tab.click("Make your own")
+  point_on_pad(tab, "first", 85.0, 20.0)
+  expect color_on_pad(tab, "first", 85.0, 50.0) == "paper"
+}
+
+test "a mask is carved with the eraser, and can be inverted" {
+  set_time_limit(120s)
+  tab = open_workshop()
+  tab.click(in_row("The first face", "Carve a mask"))
+  draw_line(tab, "first", (60.0, 60.0), (60.0, 60.0))
+  expect [60.0, 85.0].map(x => color_on_pad(tab, "first", x, 60.0)) == ["paper", "ink"]
+  tab.click(in_row("The first face", "Invert"))
+  expect [60.0, 85.0].map(x => color_on_pad(tab, "first", x, 60.0)) == ["ink", "paper"]
+}
+
+test "Undo can't erase what another tab drew" {
+  set_time_limit(120s)
+  tab = open_empty_workshop()
+  other = open_workshop()
+  draw_line(other, "first", (85.0, 85.0), (85.0, 85.0))
+  expect color_on_pad(tab, "first", 85.0, 85.0) == "ink" and tab.is_disabled("Undo")
+}
