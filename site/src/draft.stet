@@ -3,6 +3,7 @@ import storage
 import extra/undo
 import ./code { from_code, to_code }
 import ./design { Design }
+import ./detail { too_fine }
 import ./face { Face, cells_across, mirrored }
 import ./geometry { Point, point }
 import ./masks { sample_design }
@@ -23,6 +24,15 @@ live saved = storage.slot("design", "", on.outside_change: forget_history())
 pub live design = from_code(@saved.value) else sample_design()
 pub live can_undo = @history.can_undo()
 pub live can_redo = @history.can_redo()
+
+live first_too_fine = too_fine(@design.first, @design.spacing)
+live second_too_fine = too_fine(@design.second, @design.spacing)
+
+pub fn fine_cells(expression: Expression) -> List<Bool> {
+  if expression == :first { @first_too_fine } else { @second_too_fine }
+}
+
+pub fn has_fine_detail(expression: Expression) -> Bool { fine_cells(expression).has(true) }
 
 pub fn face_on_pad(expression: Expression) -> Face {
   if @stroke is some(stroke) and stroke.expression == expression { return stroke.face }

@@ -2,19 +2,23 @@
 import browser
 import ./draft
 import ./face { Face, cells_across }
+import ./geometry { Point, point }
 import ./secret { Expression }
 
 const ink_color: [u8; 4] = [24, 14, 14, 255]
 const paper_color: [u8; 4] = [255, 246, 222, 255]
+const warning_color: [u8; 4] = [240, 40, 24, 255]
+const ring_radius = 7.0
 
 pub view Pad(expression: Expression) {
   var pen: CanvasRenderingContext2D? = none
   live face = draft.face_on_pad(expression)
+  live fine = draft.fine_cells(expression)
 
   task paint {
-    restart on @face, @pen is none
+    restart on @face, @fine, @pen is none
 
-    if @pen is some(pen) { pen.put_image_data(picture_of(@face), 0, 0) }
+    if @pen is some(pen) { pen.put_image_data(picture_of(@face, @fine), 0, 0) }
   }
 
   <div class="pad">
@@ -30,13 +34,33 @@ pub view Pad(expression: Expression) {
       on.pointerup={draft.end_stroke(event)}
       on.pointercancel={draft.cancel_stroke(event)}
     ></canvas>
+    <Rings fine={@fine}/>
   </div>
 }
 
-fn picture_of(face: Face) -> ImageData {
+view Rings(fine: [Bool]) {
+  <svg viewBox="0 0 {cells_across} {cells_across}" aria-hidden="true">
+    for i, middle in ring_middles(fine) key i {
+      <circle cx={middle.x} cy={middle.y} r={ring_radius}/>
+    }
+  </svg>
+}
+
+// A lone cell is easy to miss, so every one that is too fine gets a ring, or shares one.
+fn ring_middles(fine: [Bool]) -> List<Point> {
+  var middles = List<Point>()
+  for i, is_fine in fine {
+    cell = point(F64(i % cells_across) + 0.5, F64(i / cells_across) + 0.5)
+    if is_fine and middles.all(it => it.distance_to(cell) > ring_radius) { middles.push(cell) }
+  }
+
+  middles
+}
+
+fn picture_of(face: Face, fine: [Bool]) -> ImageData {
   var pixels = List<u8>()
-  for is_ink in face.cells {
-    pixels.extend(if is_ink { ink_color } else { paper_color })
+  for i, is_ink in face.cells {
+    pixels.extend(if fine[i] { warning_color } else if is_ink { ink_color } else { paper_color })
   }
 
   ImageData(Uint8ClampedArray(pixels), cells_across)

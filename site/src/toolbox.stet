@@ -1,5 +1,6 @@
-// The brush's settings, and Undo.
+// The brush's settings, the stripe spacing and Undo.
 import icons { Icon }
+import ./design { Design }
 import ./draft { Brush }
 import ./face { dots_per_cell }
 import ./wording { millimeters }
@@ -43,6 +44,19 @@ pub view Toolbox() {
       />
       "Mirror"
     </label>
+    <div class="slider">
+      "Stripe spacing"
+      <input
+        type="range"
+        aria-label="Stripe spacing"
+        min="6"
+        max="16"
+        step="2"
+        value={draft.design.spacing}
+        on.input={draft.set_design(Design { ..draft.design, spacing: value })}
+      />
+      <b>{millimeters(F64(draft.design.spacing))}</b>
+    </div>
     <div class="row">
       <button class="ghost" disabled={not draft.can_undo} on.click={draft.step_back()}>
         <Icon name={icons.undo_2}/>"Undo"

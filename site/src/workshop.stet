@@ -1,24 +1,40 @@
 // The maker's half of the page.
+import worker
+import ./design { Films }
 import ./draft
 import ./face { Face }
 import ./masks { blank_mask }
 import ./pad { Pad }
+import ./proofing { Preview, Verdict }
 import ./secret { Expression }
 import ./toolbox { Toolbox }
+import ./wording { describe_turn }
 
 pub view Workshop() {
+  var films = Frozen.of(Films {})
+  var is_weaving = true
+
+  task weave_films {
+    restart on draft.design
+
+    @is_weaving = true
+    design = draft.design
+    @films = Frozen.of(await worker.run(() => design.films()) else design.films())
+    @is_weaving = false
+  }
+
   <div class="workshop">
     <p class="lead">
       "Draw two faces, and the stripes will bend to hide them both. Bold, simple shapes work best."
     </p>
     <Toolbox/>
-    <div class="easels">
-      for expression in Expression.all { <Easel expression={expression}/> }
+    <div class="easels" class.weaving={@is_weaving}>
+      for expression in Expression.all { <Easel expression={expression} films={@films}/> }
     </div>
   </div>
 }
 
-view Easel(expression: Expression) {
+view Easel(expression: Expression, films: Frozen<Films>) {
   fn replace_with(face: Face) { draft.set_face(expression, face) }
 
   <article class="easel">
@@ -39,5 +55,17 @@ view Easel(expression: Expression) {
       </button>
     </header>
     <figure><Pad expression={expression}/><figcaption>"Draw here"</figcaption></figure>
+    <figure>
+      alignment = draft.design.secret().alignment(expression)
+      <div class="porthole">
+        <Preview
+          films={films}
+          alignment={alignment}
+          label="The {expression.name} face in the fans"
+        />
+      </div>
+      <figcaption>"The fans, overlaid at {describe_turn(F64(alignment.turn))}"</figcaption>
+    </figure>
+    <Verdict expression={expression}/>
   </article>
 }

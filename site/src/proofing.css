@@ -1,0 +1,3 @@
+.verdict { grid-column: 1 / -1; display: flex; align-items: center; gap: 0.7rem; min-height: 3.6rem; padding: 0.3rem 0.8rem; border-radius: var(--radius); background: #ffffff0d; color: #bfe3c9 }
+.verdict p { flex: 1; margin: 0 }
+.too-fine { background: #e8452c33; color: #ffd2c7 }

@@ -1,0 +1,53 @@
+// What the maker is told about a face: how it comes out in the fans, and what is too fine for them.
+import icons { Icon }
+import ./design { Films }
+import ./draft
+import ./face { cells_across, dots_per_cell }
+import ./geometry { Pose }
+import ./mend { mended }
+import ./overlay { Overlay }
+import ./scene { Scene }
+import ./secret { Alignment, Expression }
+import ./shading { pad_corner }
+import ./wording { millimeters }
+
+const pad_dots = cells_across * dots_per_cell
+
+// This is no mock-up. It's the two real films, overlaid at the recorded alignment.
+pub view Preview(films: Frozen<Films>, alignment: Alignment, label: Str) {
+  pivot = pad_corner.times(-1.0)
+  back = Pose { rivet: pivot.minus(alignment.pivot) }
+  front = Pose { rivet: pivot, tilt: F64(alignment.turn) }
+
+  <Overlay
+    films={films}
+    scene={Scene { back, front }}
+    width={pad_dots}
+    height={pad_dots}
+    label={label}
+  />
+}
+
+pub view Verdict(expression: Expression) {
+  live finest = millimeters(F64(2 * draft.design.spacing))
+
+  fn thicken() {
+    draft.set_face(expression, mended(draft.design.face(expression), draft.design.spacing))
+  }
+
+  <div class="verdict" class.too-fine={draft.has_fine_detail(expression)} role="status">
+    if draft.has_fine_detail(expression) {
+      <Icon name={icons.triangle_alert}/>
+      <p>
+        "The parts ringed in red are under {@finest} wide, which is too fine for these stripes."
+      </p>
+      <button class="small" on.click={thicken()}>"Thicken"</button>
+    } else if draft.design.face(expression).is_blank() {
+      <Icon name={icons.brush}/>
+      <p>"There's nothing to hide yet. Two eyes and a mouth will do."</p>
+    } else {
+      <Icon name={icons.check}/>
+      <p>"Every detail is bold enough for these stripes."</p>
+    }
+  </div>
+}

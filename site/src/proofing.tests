@@ -1,0 +1,52 @@
+import test_tabs { css, role }
+import ./looking { settle, tone_of }
+import ./making { color_on_pad, draw_line, open_empty_workshop }
+
+with test_tabs
+
+const bold = "Every detail is bold enough for these stripes."
+const empty = "There's nothing to hide yet. Two eyes and a mouth will do."
+
+fn warning(width: Str) -> Text {
+  "The parts ringed in red are under {width} wide, which is too fine for these stripes."
+}
+
+test "a thin line is marked on its own face, until it's thickened" {
+  set_time_limit(120s)
+  tab = open_empty_workshop()
+  tab.type("Brush", "2")
+  draw_line(tab, "second", (50.0, 40.0), (50.0, 100.0))
+  expect tab.texts(css(".verdict p")) == [empty, warning("1.6 mm")]
+  expect color_on_pad(tab, "second", 50.0, 70.0) == "red"
+  expect tab.attribute(css(".pad circle:first-of-type"), "cx") == "49.5"
+  tab.click("Thicken")
+  expect tab.texts(css(".verdict p")) == [empty, bold] and tab.count(css(".pad circle")) == 0
+  expect color_on_pad(tab, "second", 50.0, 70.0) == "ink"
+  tab.click("Undo")
+  expect tab.texts(css(".verdict p")) == [empty, warning("1.6 mm")]
+}
+
+test "a line that suits fine stripes is too fine for coarse ones" {
+  set_time_limit(120s)
+  tab = open_empty_workshop()
+  tab.type("Brush", "6")
+  draw_line(tab, "first", (50.0, 40.0), (50.0, 100.0))
+  expect tab.texts(css(".verdict p")) == [bold, empty]
+  tab.type("Stripe spacing", "14")
+  expect tab.texts(css(".slider b")) == ["2.4 mm", "1.4 mm"]
+  expect tab.texts(css(".verdict p")) == [warning("2.8 mm"), empty]
+}
+
+test "each preview shows its own drawing, the right way round" {
+  set_time_limit(120s)
+  tab = open_empty_workshop()
+  tab.click("Mirror")
+  tab.type("Brush", "30")
+  draw_line(tab, "second", (50.0, 60.0), (50.0, 60.0))
+  settle()
+  (first, second) =
+    (role(:img, "The first face in the fans"), role(:img, "The second face in the fans"))
+  expect tone_of(tab, second, 200.0, 240.0) == "dark"
+  expect tone_of(tab, second, 480.0, 240.0) == "striped"
+  expect tone_of(tab, first, 200.0, 240.0) == "striped"
+}
