@@ -23,3 +23,12 @@
 .marquee [role="tab"] { font: 1.15rem var(--font-heading) }
 
 [role="tabpanel"] { margin: 0; padding: 0 }
+
+@page { margin: 10mm }
+
+@media print {
+  .house { padding: 0 }
+
+  /* Nothing but the sheet may land on the film. */
+  .house:has(dialog) :not(dialog, dialog *, :has(dialog)) { display: none !important }
+}

@@ -1,10 +1,12 @@
 // The maker's half of the page.
+import icons { Icon }
 import worker
 import ./design { Films }
 import ./draft
 import ./face { Face }
 import ./masks { blank_mask }
 import ./pad { Pad }
+import ./printing { PrintDialog }
 import ./proofing { Preview, Verdict }
 import ./secret { Expression }
 import ./toolbox { Toolbox }
@@ -31,6 +33,7 @@ pub view Workshop() {
     <div class="easels" class.weaving={@is_weaving}>
       for expression in Expression.all { <Easel expression={expression} films={@films}/> }
     </div>
+    <Finishing/>
   </div>
 }
 
@@ -68,4 +71,15 @@ view Easel(expression: Expression, films: Frozen<Films>) {
     </figure>
     <Verdict expression={expression}/>
   </article>
+}
+
+view Finishing() {
+  var is_printing = false
+
+  <div class="row finishing">
+    <button on.click={@is_printing = true}><Icon name={icons.printer}/>"Print on film"</button>
+  </div>
+  if @is_printing {
+    <PrintDialog design={draft.design} on.close={@is_printing = false}/>
+  }
 }

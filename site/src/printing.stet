@@ -1,0 +1,67 @@
+// The dialog from which a pair is printed or downloaded.
+import browser
+import worker
+import widgets/dialog
+import ./design { Design }
+import ./detail { too_fine }
+import ./secret { Expression }
+import ./outlines { Outlines, outlines_of }
+import ./sheet { Sheet }
+
+pub view PrintDialog(design: Design, on.close) {
+  var outlines: Outlines? = none
+
+  task make_sheet {
+    restart on design
+
+    @outlines = none
+    wanted = design
+    @outlines = await worker.run(() => outlines_of(wanted)) else outlines_of(wanted)
+  }
+
+  <dialog.Dialog class="printing" aria-label="Print the fans" on.close={on.close()}>
+    <div class="layout">
+      <div class="sheet">
+        if @outlines is some(outlines) { <Sheet outlines={outlines} secret={design.secret()}/> }
+      </div>
+      <div class="stack advice">
+        <h2>"Print the fans"</h2>
+        <Advice design={design}/>
+        <div class="row">
+          <button class="primary" disabled={@outlines is none} on.click={Window.print()}>
+            "Print"
+          </button>
+          <button disabled={@outlines is none} on.click={download()}>"Download SVG"</button>
+          <button class="ghost" on.click={on.close()}>"Close"</button>
+        </div>
+      </div>
+    </div>
+  </dialog.Dialog>
+}
+
+fn download() {
+  sheet = document.query_selector("#sheet") else return
+  svg = XMLSerializer().serialize_to_string(sheet)
+  Files.download(File([svg], "face-in-the-fans.svg", type: "image/svg+xml"))
+}
+
+view Advice(design: Design) {
+  for expression in Expression.all {
+    if too_fine(design.face(expression), design.spacing).has(true) {
+      <p class="alert warning">
+        "Some of the {expression.name} face is too fine for the stripes, and may be lost."
+      </p>
+    }
+  }
+  <ol>
+    <li>"Print the sheet on clear film, A4 or Letter, at the printer's best quality."</li>
+    <li>"Cut along the dashed line."</li>
+    <li>
+      "Lay the front fan on the back one, both face up, and push a pin through the two crosses."
+    </li>
+    <li>
+      "Hold them to the light. Turn the line on the front fan's rim to mark 1, and then to mark 2."
+    </li>
+  </ol>
+  <p class="muted">"Wider stripes are easier to line up by hand."</p>
+}
