@@ -1,5 +1,9 @@
+import router
 import widgets/shortcuts
 import widgets/tabs
+import widgets/toasts
+import ./bill { Bill }
+import ./code { from_code }
 import ./draft
 import ./stage
 import ./theater { Theater }
@@ -27,6 +31,21 @@ fn enter(next: Room) {
   @room = next
 }
 
+fn play(pair: Bill) {
+  stage.premiere(pair)
+  enter(:theater)
+}
+
+task open_link {
+  restart on router.fragment()
+
+  if from_code(router.fragment()) is some(design) {
+    play(:gift(design))
+  } else if not router.fragment().is_empty() {
+    toasts.show("That link has no fans in it. It may have been cut short.", kind: :warning)
+  }
+}
+
 fn press(key: KeyEvent) {
   if @room == :workshop and @listener.press(key, undo_keys) is some(step) {
     if step == :back { draft.step_back() } else { draft.step_forward() }
@@ -51,9 +70,10 @@ view Page() {
       <tabs.Panel id="rooms">
         match @room {
           :theater => <Theater/>
-          :workshop => <Workshop/>
+          :workshop => <Workshop on.play={play(:own(draft.design))}/>
         }
       </tabs.Panel>
     </main>
+    <toasts.ToastList/>
   </div>
 }

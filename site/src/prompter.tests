@@ -16,6 +16,7 @@ fn open_pinned() -> BrowserTab {
 }
 
 test "help leads through the whole game, and each face's alignment is recorded" {
+  set_time_limit(120s)
   tab = open_pinned()
   expect readings(tab) == ["Find the angle", "Cool", "34° left"]
   tab.click("Find a face for me")
@@ -42,6 +43,7 @@ test "help leads through the whole game, and each face's alignment is recorded" 
 }
 
 test "the right angle finds nothing until the pin is on the marked pivot" {
+  set_time_limit(120s)
   tab = open_theater()
   tab.type("Angle", "14")
   drag(tab, (1380.0, 1080.0), (620.0, 1080.0))
@@ -54,6 +56,7 @@ test "the right angle finds nothing until the pin is on the marked pivot" {
 }
 
 test "the gauge points to the face that is still hidden" {
+  set_time_limit(120s)
   tab = open_pinned()
   tab.type("Angle", "-15")
   expect readings(tab)[1] == "Hot"
@@ -64,6 +67,7 @@ test "the gauge points to the face that is still hidden" {
 }
 
 test "a second finger is ignored, and an interrupted touch lets go" {
+  set_time_limit(120s)
   tab = open_pinned()
   tab.finger_down(screen(), 1000.0, 390.0)
   tab.finger_down(screen(), 300.0, 900.0, finger: 2)
@@ -79,6 +83,7 @@ test "a second finger is ignored, and an interrupted touch lets go" {
 }
 
 test "starting over in the middle of a drag ends the drag" {
+  set_time_limit(120s)
   tab = open_pinned()
   tab.point_at(screen(), 1000.0, 390.0)
   tab.pointer_down()

@@ -76,6 +76,13 @@ pub fn present(next: Bill) {
   move_to(Rig.apart(next.secret()))
 }
 
+// Adds a pair to the playbill, in place of any that has the same title, and presents it.
+pub fn premiere(next: Bill) {
+  @playbill.retain(listed => listed.title() != next.title())
+  @playbill.push(next)
+  present(next)
+}
+
 pub fn start_over() {
   current = @bill
   @found.retain(find => find.0 != current)

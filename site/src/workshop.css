@@ -13,9 +13,6 @@ figcaption { margin-top: 0.6rem; color: var(--muted-foreground); text-align: cen
 .porthole :global(canvas) { display: block; width: 100% }
 .weaving .porthole { opacity: 0.55 }
 
-.finishing { justify-content: center }
-.finishing button { min-height: 2.75rem; padding-inline: 1.2rem; font-size: 1rem }
-
 @media (width < 32rem) {
   .easel { grid-template-columns: 1fr }
 }

@@ -1,18 +1,17 @@
 // The maker's half of the page.
-import icons { Icon }
 import worker
 import ./design { Films }
 import ./draft
 import ./face { Face }
+import ./finishing { Finishing }
 import ./masks { blank_mask }
 import ./pad { Pad }
-import ./printing { PrintDialog }
 import ./proofing { Preview, Verdict }
 import ./secret { Expression }
 import ./toolbox { Toolbox }
 import ./wording { describe_turn }
 
-pub view Workshop() {
+pub view Workshop(on.play) {
   var films = Frozen.of(Films {})
   var is_weaving = true
 
@@ -33,7 +32,7 @@ pub view Workshop() {
     <div class="easels" class.weaving={@is_weaving}>
       for expression in Expression.all { <Easel expression={expression} films={@films}/> }
     </div>
-    <Finishing/>
+    <Finishing on.play={on.play()}/>
   </div>
 }
 
@@ -71,15 +70,4 @@ view Easel(expression: Expression, films: Frozen<Films>) {
     </figure>
     <Verdict expression={expression}/>
   </article>
-}
-
-view Finishing() {
-  var is_printing = false
-
-  <div class="row finishing">
-    <button on.click={@is_printing = true}><Icon name={icons.printer}/>"Print on film"</button>
-  </div>
-  if @is_printing {
-    <PrintDialog design={draft.design} on.close={@is_printing = false}/>
-  }
 }

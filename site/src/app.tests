@@ -1,0 +1,54 @@
+import test_tabs { css, open_tab }
+import ./looking { open_theater, settle, tone_on_face }
+import ./making { draw_line, open_empty_workshop, open_workshop }
+
+with test_tabs
+
+test "a friend finds the maker's drawing through a link, at the maker's angle" {
+  set_time_limit(120s)
+  tab = open_empty_workshop()
+  tab.click("Mirror")
+  tab.type("Brush", "30")
+  draw_line(tab, "first", (50.0, 60.0), (50.0, 60.0))
+  before = tab.texts(css("figcaption"))
+  tab.click("New pivot and angles")
+  expect tab.texts(css("figcaption")) != before
+  tab.click("Copy a link for a friend")
+  link = tab.copied() else panic("a link was copied")
+  code = link.cut('#').1 else panic("the link has a code")
+
+  friend = open_tab("/#{code}", browser: "friend")
+  friend.set_frame_rate(2)
+  for offer in ["Mark the pivot", "Pin it for me", "Find a face for me"] { friend.click(offer) }
+  settle()
+  expect friend.attribute("A friend's pair", "aria-pressed") == "true"
+  expect [-35.0, 35.0].map(x => tone_on_face(friend, x, -25.0)) == ["dark", "striped"]
+  expect tab.texts(css("figcaption"))[1] == "The fans, overlaid at {friend.texts(css("#angle"))[0]}"
+}
+
+test "the playbill lists the maker's pair once, however often it's tried" {
+  set_time_limit(120s)
+  tab = open_workshop()
+  tab.click("Try it on the stage")
+  tab.click("Make your own")
+  tab.type("Stripe spacing", "10")
+  tab.click("Try it on the stage")
+  expect tab.count(css(".playbill button")) == 5
+  expect tab.attribute("Your pair", "aria-pressed") == "true"
+}
+
+test "a broken link says so, and opens the first pair" {
+  set_time_limit(120s)
+  tab = open_theater(address: "/#1.8.55.AAAA")
+  expect tab.has_text(css(".toast"), "That link has no fans in it.")
+  expect tab.attribute("The Player", "aria-pressed") == "true"
+}
+
+test "both rooms fit a phone" {
+  set_time_limit(120s)
+  tab = open_theater()
+  tab.resize(360, 740)
+  expect not tab.overflows_horizontally(css("html"))
+  tab.click("Make your own")
+  expect not tab.overflows_horizontally(css("html"))
+}
