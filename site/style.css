@@ -11,7 +11,7 @@
 }
 
 @media screen {
-  body { min-height: 100dvh; background: radial-gradient(ellipse at 50% 30%, #3b1219, #16070a 80%) fixed #16070a }
+  body { min-height: 100dvh; background: radial-gradient(ellipse at 50% 30%, #3b1219, #16070a 80%) #16070a }
 }
 
 .house { padding: 0 clamp(0.75rem, 2vw, 1.5rem) 1.25rem; background: none }

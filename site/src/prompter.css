@@ -23,3 +23,7 @@
 .segmented { display: flex; width: 100% }
 .segmented button { flex: auto }
 summary { color: var(--muted-foreground); font-weight: normal }
+
+@media (width < 58rem) {
+  .cue { min-height: 5.25rem }
+}

@@ -7,10 +7,12 @@
   align-items: start;
 }
 
-.playbill { grid-column: 1 / -1; display: flex; gap: 0.4rem; padding: 3px; overflow-x: auto }
+.playbill { grid-column: 1 / -1; display: flex; flex-wrap: wrap; gap: 0.4rem }
 .playbill button { flex: none; font: 1.05rem var(--font-heading); color: var(--muted-foreground) }
 .playbill button[aria-pressed="true"] { color: var(--foreground); background: #ffffff14; box-shadow: inset 0 0 0 1px var(--gilt) }
 
 @media (width < 58rem) {
   .theater { grid-template-columns: minmax(0, 1fr) }
+  .playbill { gap: 0.1rem }
+  .playbill button { padding-inline: 0.55rem; font-size: 0.95rem }
 }
