@@ -37,6 +37,9 @@ view Cue() {
         "The same stripes hide another face. Flick the red fan {if expression == :first { "right" } else { "left" }}."
       </p>
     }
+  } else if stage.lifted is not none {
+    <h2>"Only stripes"</h2>
+    <p>"There's no face in either fan alone. Choose Both to put the other one back."</p>
   } else if stage.rig.is_pinned() {
     <h2>"Find the angle"</h2>
     <p>"The pin has dropped in. Now drag sideways, slowly, until the bands melt together."</p>

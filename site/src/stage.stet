@@ -66,7 +66,7 @@ pub live offer: Offer = if @sought.is_empty() {
   :mark
 }
 
-pub fn is_solved(pair: Bill) -> Bool { Expression.all.all(it => @found.has((pair, it))) }
+pub fn is_solved(pair: Bill) -> Bool { @found.count(find => find.0 == pair) == Expression.all.size }
 
 pub fn present(next: Bill) {
   if next != @bill { @films = none }

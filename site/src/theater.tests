@@ -88,6 +88,7 @@ test "the face is in neither fan alone" {
     ("Both", "dark striped striped"),
   ] {
     tab.click(choice)
+    expect tab.is_visible("Only stripes") == (choice != "Both")
     expect spots.map(at => tone_at(tab, at.0, at.1)).join(" ") == tones
     expect tab.is_visible(role(:img, "The stripes form a mask: Tragedy")) == (choice == "Both")
   }

@@ -62,3 +62,11 @@ test "Undo can't erase what another tab drew" {
   draw_line(other, "first", (85.0, 85.0), (85.0, 85.0))
   expect color_on_pad(tab, "first", 85.0, 85.0) == "ink" and tab.is_disabled("Undo")
 }
+
+test "a maker can go on drawing when storage is full" {
+  set_time_limit(120s)
+  tab = open_empty_workshop()
+  tab.set_storage_full(true)
+  draw_line(tab, "first", (50.0, 40.0), (50.0, 100.0))
+  expect color_on_pad(tab, "first", 50.0, 70.0) == "ink"
+}
