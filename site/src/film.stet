@@ -64,8 +64,6 @@ pub fn Stack.paint(self, edit pixels: [u8], width: Side, height: Side) {
   claim every i in 0..pixels.size { i % 4 == 3 or pixels[i] == (old pixels)[i] }
 
   for y in 0..height {
-    invariant every i in 0..y * width { pixels[4 * i + 3] == @opacity(i % width, i / width) }
-
     for x in 0..width {
       invariant every i in 0..y * width + x { pixels[4 * i + 3] == @opacity(i % width, i / width) }
 

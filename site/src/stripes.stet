@@ -82,6 +82,7 @@ pub proof fn dark_parts_are_dark(
   require guide.is_in_band(band, radius) and is_solid(guide, band, shades, full_shade)
   claim guide.is_dark(radius) or bent.is_dark(radius)
 
+  // The point is in neighboring bands of the two fans, so one of those is ink.
   prove bent.is_in_band(if direction == :outward { band - 1 } else { band + 1 }, radius)
 }
 
@@ -98,6 +99,4 @@ pub proof fn light_parts_are_light(
   require guide.is_in_band(band, radius) and is_solid(guide, band, shades, 0)
   claim guide.is_dark(radius) == (band % 2 == 0)
   claim bent.is_dark(radius) == (band % 2 == 0)
-
-  prove bent.is_in_band(band, radius)
 }
