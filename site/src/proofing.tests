@@ -50,3 +50,21 @@ test "each preview shows its own drawing, the right way round" {
   expect tone_of(tab, second, 480.0, 240.0) == "striped"
   expect tone_of(tab, first, 200.0, 240.0) == "striped"
 }
+
+test "the pad and the print dialog both pass a bold face, and both warn of a thin nose" {
+  set_time_limit(120s)
+  tab = open_empty_workshop()
+  draw_line(tab, "first", (60.0, 60.0), (60.0, 60.0))
+  draw_line(tab, "first", (50.0, 115.0), (120.0, 115.0))
+  expect tab.texts(css(".verdict p")) == [bold, empty] and tab.count(css(".pad circle")) == 0
+  tab.click("Print on film")
+  expect tab.is_visible("Print the fans") and tab.count(css("dialog .alert")) == 0
+  tab.click("Close")
+
+  tab.type("Brush", "2")
+  draw_line(tab, "first", (85.0, 75.0), (85.0, 95.0))
+  expect tab.texts(css(".verdict p")) == [warning("1.6 mm"), empty]
+  tab.click("Print on film")
+  expect tab.texts(css("dialog .alert"))
+    == ["Some of the first face is too fine for the stripes, and may be lost."]
+}
