@@ -1,0 +1,102 @@
+// The warning, from the maker's side: marks are made with the real brush, at any place and slant,
+// in ink and with the eraser, and are judged only by the size of the brush.
+import random
+import ./brushing { dab, ground_for, line }
+import ./detail { Spacing, too_fine }
+import ./face { Face }
+import ./geometry { Point, Pose, point, polar }
+
+// Lengths are in millimeters, and a mark's points are measured from `pose`.
+type Trial { face: Face, spacing: Spacing, is_ink: Bool, pose: Pose }
+
+fn Trial.two_stripes(self) -> F64 { 0.2 * F64(@spacing) }
+
+fn Trial.mark(edit self, from: Point, to: Point, brush: F64) {
+  line(edit @face, @pose.to_stage(from), @pose.to_stage(to), brush, is_ink: @is_ink)
+}
+
+fn Trial.is_reported(self) -> Bool { too_fine(@face, @spacing).has(true) }
+
+// Tries each spacing in each color. `share` is from 0 to 1, for a test to size its mark by.
+fn for_trials(seed: u64, try_one: fn(edit Trial, F64)) {
+  var rng = random.new(seed)
+  for spacing in [6, 8, 10, 12, 14, 16] {
+    for is_ink in [true, false] {
+      pose = Pose {
+        rivet: polar(8.0 * rng.float(), 360.0 * rng.float()),
+        tilt: 360.0 * rng.float(),
+      }
+
+      var trial = Trial { face: ground_for(is_ink), spacing, is_ink, pose }
+      try_one(edit trial, rng.float())
+    }
+  }
+}
+
+// From 0.8 mm over two stripes up to the widest brush, and most often near the limit.
+fn Trial.bold_brush(self, share: F64) -> F64 {
+  least = @two_stripes() + 0.8
+  least + (12.0 - least) * share * share * share
+}
+
+type Shape = dot | straight | curved
+
+test "a lone dot, line or gentle curve from a bold brush is never reported" (seed: u64, size: u8) {
+  set_time_limit(120s)
+  shape = each(Shape.dot, Shape.straight, Shape.curved)
+  step = if shape == :dot { 0.0 } else { 2.0 - F64(size) / 150.0 }
+  bend = if shape == :curved { 0.025 } else { 0.0 }
+  path = List.filled_by(13, i => step * F64(i - 6)).map(x => point(x, bend * x * x))
+  for_trials(seed, (edit trial, share) => {
+    for i in 1..path.size { trial.mark(path[i - 1], path[i], trial.bold_brush(share)) }
+    expect not trial.is_reported()
+  })
+}
+
+// These include the ties, where a dot's edge runs through the very middle of some cells.
+test "the smallest bold dot passes wherever it lies in a cell" {
+  set_time_limit(120s)
+  (spacing, is_ink) = (each(6, 8, 10, 12, 14, 16), each(true, false))
+  for batch in 0..16 {
+    var face = ground_for(is_ink)
+    for i in 0..25 {
+      place = point(F64(i % 5 - 2), F64(i / 5 - 2)).times(9.68)
+      nudge = point(F64(batch % 4), F64(batch / 4)).times(0.02)
+      dab(edit face, place.plus(nudge), 0.2 * F64(spacing) + 0.8, is_ink: is_ink)
+    }
+
+    expect not too_fine(face, spacing).has(true)
+  }
+}
+
+test "a lone dot or line from a brush under two stripes wide is reported" (seed: u64, size: u8) {
+  set_time_limit(120s)
+  for_trials(seed, (edit trial, share) => {
+    widest = trial.two_stripes() - 0.4
+    trial.mark(Point {}, point(F64(size) / 16.0, 0.0), widest - (widest - 0.8) * share * share)
+    expect trial.is_reported()
+  })
+}
+
+test "a speck that touches a bold dot is reported" (seed: u64) {
+  set_time_limit(120s)
+  for_trials(seed, (edit trial, share) => {
+    speck = point(trial.bold_brush(share) / 2.0 + 0.4, 0.0)
+    trial.mark(Point {}, Point {}, trial.bold_brush(share))
+    trial.mark(speck, speck, 0.8)
+    expect trial.is_reported()
+  })
+}
+
+// This is the shortest gap there is. The cells blur its width, so it's kept well under the limit.
+test "a gap of one stripe between two bold dots is reported" (seed: u64) {
+  set_time_limit(120s)
+  for_trials(seed, (edit trial, share) => {
+    brush = trial.bold_brush(share)
+    for at in [Point {}, point(brush + trial.two_stripes() / 2.0, 0.0)] {
+      trial.mark(at, at, brush)
+    }
+
+    expect trial.is_reported()
+  })
+}
