@@ -2,7 +2,7 @@
 // in ink and with the eraser, and are judged only by the size of the brush.
 import random
 import ./brushing { dab, ground_for, line }
-import ./detail { Spacing, too_fine }
+import ./detail { Gauge, Spacing, too_fine }
 import ./face { Face }
 import ./geometry { Point, Pose, point, polar }
 
@@ -78,25 +78,36 @@ test "a lone dot or line from a brush under two stripes wide is reported" (seed:
   })
 }
 
-test "a speck that touches a bold dot is reported" (seed: u64) {
+fn Trial.marked_cells(self) -> Int { @face.cells.count(is_ink => is_ink == @is_ink) }
+
+// A speck that lands on fewer than its usual four cells may only fill a step in the ragged edge.
+test "a whole speck that touches a bold dot is reported" (seed: u64) {
   set_time_limit(120s)
   for_trials(seed, (edit trial, share) => {
     speck = point(trial.bold_brush(share) / 2.0 + 0.4, 0.0)
     trial.mark(Point {}, Point {}, trial.bold_brush(share))
+    in_dot = trial.marked_cells()
     trial.mark(speck, speck, 0.8)
-    expect trial.is_reported()
+    expect trial.is_reported() or trial.marked_cells() - in_dot < 4
   })
 }
 
-// This is the shortest gap there is. The cells blur its width, so it's kept well under the limit.
-test "a gap of one stripe between two bold dots is reported" (seed: u64) {
+// This gap is so short that the nib can sometimes reach all of it from its two ends. It would be
+// the first to be lost if ragged edges were let off too freely.
+test "a narrow gap between two bold dots is never taken for a ragged edge" (seed: u64) {
   set_time_limit(120s)
   for_trials(seed, (edit trial, share) => {
     brush = trial.bold_brush(share)
-    for at in [Point {}, point(brush + trial.two_stripes() / 2.0, 0.0)] {
+    for at in [Point {}, point(brush + trial.two_stripes() - 0.4, 0.0)] {
       trial.mark(at, at, brush)
     }
 
-    expect trial.is_reported()
+    expect trial.has_fine_gap(Gauge(trial.spacing))
+      == trial.has_fine_gap(Gauge.strict(trial.spacing))
   })
+}
+
+fn Trial.has_fine_gap(self, gauge: Gauge) -> Bool {
+  fine = gauge.too_fine(@face)
+  any i in 0..fine.size { fine[i] and @face.cells[i] != @is_ink }
 }

@@ -2,7 +2,9 @@
 //
 // A stripe needs room to bend from light to dark, so a detail has to be two stripes wide. The nib
 // is a round dot of that width. A cell is too fine if the nib can't cover it without also covering
-// the other color. That goes for a narrow gap as much as for a thin line.
+// the other color, unless it's just the ragged edge of a wider dot, which is called a bulge. That
+// goes for a narrow gap as much as for a thin line.
+import ./bulge { Bulge, Position, bulges_for }
 import ./face { Face, cell_count, cells_across, dots_per_cell, is_in_disc }
 
 // The distance from one stripe to the next, in dots.
@@ -12,7 +14,6 @@ pub const usual_spacing: Spacing = 8
 
 // These are in cells. The nib may hang over the pad's edge, where there is no ink.
 pub type NibWidth = Int where 3 <= it <= 8
-type Position = Int where 0 <= it < cells_across
 type NibCorner = Int where -8 <= it < cells_across
 
 pub fn nib_width(spacing: Spacing) -> NibWidth {
@@ -21,30 +22,70 @@ pub fn nib_width(spacing: Spacing) -> NibWidth {
   2 * spacing / dots_per_cell
 }
 
+// What a drawing is measured with.
+pub type Gauge { pub readonly width: NibWidth, bulges: List<Bulge> }
+  claim every bulge in @bulges { is_as_wide(bulge, @width) }
+
+pub fn Gauge.new(spacing: Spacing) -> Gauge {
+  claim result.width == nib_width(spacing)
+
+  // Bulges are worked out with sines, which a proof can't follow, so their widths are checked here.
+  width = nib_width(spacing)
+  Gauge { width, bulges: bulges_for(width).filter(bulge => is_as_wide(bulge, width)) }
+}
+
+// This one counts a ragged edge as too fine.
+pub fn Gauge.strict(spacing: Spacing) -> Gauge { Gauge { width: nib_width(spacing), bulges: [] } }
+
+// Whether a bulge has a row as wide as the nib close to its cell, and so can't fit a thin line.
+fn is_as_wide(bulge: Bulge, width: NibWidth) -> Bool {
+  any down in -4..=4 {
+    any start in 1 - width..=0 { has_row(bulge, width, start, down) }
+  }
+}
+
+fn has_row(bulge: Bulge, width: NibWidth, start: NibCorner, down: Int) -> Bool {
+  every across in start..start + width { bulge.covers(across, down) }
+}
+
 // Says for each cell, in the order of `Face.cells`, whether it's too fine.
 pub fn too_fine(face: Face, spacing: Spacing) -> List<Bool> {
   claim result.size == cell_count
   claim every i in 0..cell_count {
-    result[i] == not has_room(face, nib_width(spacing), i % cells_across, i / cells_across)
+    result[i] == not is_bold(face, Gauge(spacing), i % cells_across, i / cells_across)
   }
 
-  width = nib_width(spacing)
-  List.filled_by(cell_count, i => is_too_fine(face, width, i % cells_across, i / cells_across))
+  Gauge(spacing).too_fine(face)
 }
 
-pub fn is_too_fine(face: Face, width: NibWidth, x: Position, y: Position) -> Bool {
-  claim result == not has_room(face, width, x, y)
+pub fn Gauge.too_fine(self, face: Face) -> List<Bool> {
+  claim result.size == cell_count
+  claim every i in 0..cell_count {
+    result[i] == not is_bold(face, self, i % cells_across, i / cells_across)
+  }
+
+  List.filled_by(cell_count, i => @is_too_fine(face, i % cells_across, i / cells_across))
+}
+
+pub fn Gauge.is_too_fine(self, face: Face, x: Position, y: Position) -> Bool {
+  claim result == not is_bold(face, self, x, y)
+
+  not nib_covers(face, @width, x, y) and not @bulges.any(bulge => bulge.fits(face, x, y))
+}
+
+fn nib_covers(face: Face, width: NibWidth, x: Position, y: Position) -> Bool {
+  claim result == has_room(face, width, x, y)
 
   is_ink = face.is_ink(x, y)
   for down in 0..width {
     for across in 0..width {
       if is_in_disc(width, across, down) and nib_fits(face, width, x - across, y - down, is_ink) {
-        return false
+        return true
       }
     }
   }
 
-  true
+  false
 }
 
 fn nib_fits(face: Face, width: NibWidth, left: NibCorner, top: NibCorner, is_ink: Bool) -> Bool {
@@ -84,6 +125,10 @@ spec fn has_room(face: Face, width: NibWidth, x: Position, y: Position) -> Bool 
   }
 }
 
+spec fn is_bold(face: Face, gauge: Gauge, x: Position, y: Position) -> Bool {
+  has_room(face, gauge.width, x, y) or any bulge in gauge.bulges { bulge.fits(face, x, y) }
+}
+
 // The harm, without the nib: an upright line or gap that is under two stripes wide never goes
 // unreported. `left` and `right` are columns of the other color, on each side of it.
 pub proof fn thin_lines_are_reported(
@@ -115,5 +160,30 @@ pub proof fn thin_lines_are_reported(
     side = if x - across <= left { left } else { right }
     prove is_in_disc(width, side - (x - across), width / 2)
     prove face.is_ink(side, y - down + width / 2) != face.is_ink(x, y)
+  }
+
+  proof no_bulge_fits(face, Gauge(spacing), x, y, left, right)
+}
+
+proof fn no_bulge_fits(face: Face, gauge: Gauge, x: Position, y: Position, left: Int, right: Int) {
+  require left < x < right and right - left - 1 < gauge.width
+  require every row in y - 4..=y + 4 {
+    face.is_ink(left, row) != face.is_ink(x, y) and face.is_ink(right, row) != face.is_ink(x, y)
+  }
+
+  claim every bulge in gauge.bulges { not bulge.fits(face, x, y) }
+
+  prove every bulge in gauge.bulges { not bulge.fits(face, x, y) } by {
+    prove is_as_wide(bulge, gauge.width)
+    prove every down in -4..=4 {
+      every start in 1 - gauge.width..=0 {
+        not (has_row(bulge, gauge.width, start, down) and bulge.fits(face, x, y))
+      }
+    } by {
+      side = if x + start <= left { left } else { right }
+      prove start <= side - x < start + gauge.width
+      prove if has_row(bulge, gauge.width, start, down) { bulge.covers(side - x, down) }
+      prove face.is_ink(side, y + down) != face.is_ink(x, y)
+    }
   }
 }

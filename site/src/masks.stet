@@ -2,7 +2,7 @@
 import ./design { Design }
 import ./detail { usual_spacing }
 import ./face { Face }
-import ./mend { mended }
+import ./mend { smoothed }
 import ./sketch { Mark, cut, ink, sketched, slit }
 
 pub table Act | title: Str   | first_name: Str | second_name: Str | seed: u16 {
@@ -29,7 +29,7 @@ pub fn sample_design() -> Design { Design { first: mask(smile), second: mask(gas
 // A head with no features, for a maker to start from.
 pub fn blank_mask() -> Face { mask([shield]) }
 
-fn mask(marks: [Mark]) -> Face { mended(sketched(marks), usual_spacing) }
+fn mask(marks: [Mark]) -> Face { smoothed(sketched(marks), usual_spacing) }
 
 const shield = ink("M 0,-62 Q 28,-62 49,-68 Q 66,-40 62,-4 Q 58,42 34,67 Q 17,83 0,83")
 

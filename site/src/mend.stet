@@ -1,29 +1,35 @@
 // Thickens the parts of a drawing that are too fine for the stripes.
-import ./detail { NibWidth, Spacing, is_too_fine, nib_width, too_fine }
+import ./detail { Gauge, NibWidth, Spacing }
 import ./face { Face, cells_across, is_in_disc, is_on_pad }
 
-pub fn mended(take face: Face, spacing: Spacing) -> Face {
+pub fn mended(take face: Face, spacing: Spacing) -> Face { thickened(face, Gauge(spacing)) }
+
+// This rounds off ragged edges as well.
+pub fn smoothed(take face: Face, spacing: Spacing) -> Face {
+  thickened(face, Gauge.strict(spacing))
+}
+
+fn thickened(take face: Face, gauge: Gauge) -> Face {
   // Gaps go first, so that a light line on a dark mask is widened and not filled in.
-  for is_ink in [false, true] { widen_all(edit face, spacing, is_ink) }
+  for is_ink in [false, true] { widen_all(edit face, gauge, is_ink) }
 
   // Widening one detail can pinch the next. From here on ink is only added, so this has to end.
   loop {
     before = copy face
-    for i, is_fine in too_fine(face, spacing) {
+    for i, is_fine in gauge.too_fine(face) {
       if is_fine { face.set(i % cells_across, i / cells_across, true) }
     }
 
-    widen_all(edit face, spacing, true)
+    widen_all(edit face, gauge, true)
     if face == before { return face }
   }
 }
 
-fn widen_all(edit face: Face, spacing: Spacing, is_ink: Bool) {
-  width = nib_width(spacing)
+fn widen_all(edit face: Face, gauge: Gauge, is_ink: Bool) {
   for y in 0..cells_across {
     for x in 0..cells_across {
-      if face.is_ink(x, y) == is_ink and is_too_fine(face, width, x, y) {
-        widen(edit face, width, x, y)
+      if face.is_ink(x, y) == is_ink and gauge.is_too_fine(face, x, y) {
+        widen(edit face, gauge.width, x, y)
       }
     }
   }
