@@ -1,10 +1,11 @@
-// The warning, from the maker's side: marks are made with the real brush, at any place and slant,
+// The warning and Thicken, from the maker's side: marks are made with the real brush, at any slant,
 // in ink and with the eraser, and are judged only by the size of the brush.
 import random
 import ./brushing { dab, ground_for, line }
 import ./detail { Gauge, Spacing, too_fine }
 import ./face { Face }
 import ./geometry { Point, Pose, point, polar }
+import ./mend { mended }
 
 // Lengths are in millimeters, and a mark's points are measured from `pose`.
 type Trial { face: Face, spacing: Spacing, is_ink: Bool, pose: Pose }
@@ -110,4 +111,37 @@ test "a narrow gap between two bold dots is never taken for a ragged edge" (seed
 fn Trial.has_fine_gap(self, gauge: Gauge) -> Bool {
   fine = gauge.too_fine(@face)
   any i in 0..fine.size { fine[i] and @face.cells[i] != @is_ink }
+}
+
+// Scribbles in both colors, close around the mark's place.
+fn Trial.scribble(edit self, seed: u64) {
+  var rng = random.new(seed)
+  for i in 0..1 + rng.below(8) {
+    ends = List.filled_by(2, _ => @pose.to_stage(polar(16.0 * rng.float(), 360.0 * rng.float())))
+    line(edit @face, ends[0], ends[1], 0.8 + 3.2 * rng.float(), is_ink: @is_ink == (i % 4 != 3))
+  }
+}
+
+test "Thicken clears the scribbles between two bold dots, and leaves the dots alone" (seed: u64) {
+  set_time_limit(120s)
+  for_trials(seed, (edit trial, share) => {
+    brush = trial.bold_brush(share)
+    clearing = brush + 2.0 * trial.two_stripes() + 0.8
+    places = [-0.5, 0.5].map(side => point(side * (clearing + 0.8), 0.0))
+    trial.scribble(seed)
+    for at in places {
+      dab(edit trial.face, trial.pose.to_stage(at), clearing, is_ink: not trial.is_ink)
+      trial.mark(at, at, brush)
+    }
+
+    (fine, after) = (too_fine(trial.face, trial.spacing), mended(trial.face, trial.spacing))
+    expect not too_fine(after, trial.spacing).has(true)
+    for at in places {
+      // This takes in the cells that touch the dot, so that nothing may join it.
+      var area = Face.blank()
+      dab(edit area, trial.pose.to_stage(at), brush + 0.8)
+      cells = List.filled_by(fine.size, i => i).filter(i => area.cells[i])
+      expect cells.any(i => fine[i]) or cells.all(i => after.cells[i] == trial.face.cells[i])
+    }
+  })
 }
