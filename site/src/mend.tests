@@ -35,10 +35,29 @@ test "a thin line grows away from a bold dot that is just clear of it" {
   expect middle_row(after, side, is_ink) == "..####....##########.."
 }
 
+test "a thin line is cut where two bold dots leave it no room to grow" {
+  is_ink = each(true, false)
+  var face = ground_for(is_ink)
+  line(edit face, point(0.0, -8.0), point(0.0, 8.0), 0.8, is_ink: is_ink)
+  for x in [-4.0, 4.0] { dab(edit face, point(x, 0.0), 4.0, is_ink: is_ink) }
+  after = mended(face, 8)
+  expect not too_fine(after, 8).has(true)
+  expect middle_row(after, each(-1, 1), is_ink) == "..........##########.."
+  expect after.is_ink(85, 70) == is_ink and after.is_ink(85, 100) == is_ink
+}
+
 // Runs from 2 mm before the pad's middle, toward one side.
 fn middle_row(face: Face, side: Int, is_ink: Bool) -> Text {
   columns = List.filled_by(22, i => if side > 0 { 80 + i } else { 89 - i })
   columns.map(x => if face.is_ink(x, 85) == is_ink { "#" } else { "." }).join("")
+}
+
+test "a hole gives way by a cell if its wall at the pad's rim can't be mended otherwise" {
+  var face = ground_for(false)
+  dab(edit face, point(17.779, -22.385), 6.0, is_ink: false)
+  after = mended(face, 12)
+  expect too_fine(face, 12).has(true) and not too_fine(after, 12).has(true)
+  expect after.cells.count(it => it) == face.cells.count(it => it) + 1
 }
 
 data Scribble { from: (u8, u8), to: (u8, u8), width: u8, is_ink: Bool }
