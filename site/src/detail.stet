@@ -174,16 +174,13 @@ proof fn no_bulge_fits(face: Face, gauge: Gauge, x: Position, y: Position, left:
   claim every bulge in gauge.bulges { not bulge.fits(face, x, y) }
 
   prove every bulge in gauge.bulges { not bulge.fits(face, x, y) } by {
-    prove is_as_wide(bulge, gauge.width)
     prove every down in -4..=4 {
       every start in 1 - gauge.width..=0 {
         not (has_row(bulge, gauge.width, start, down) and bulge.fits(face, x, y))
       }
     } by {
       side = if x + start <= left { left } else { right }
-      prove start <= side - x < start + gauge.width
       prove if has_row(bulge, gauge.width, start, down) { bulge.covers(side - x, down) }
-      prove face.is_ink(side, y + down) != face.is_ink(x, y)
     }
   }
 }
