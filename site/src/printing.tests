@@ -3,6 +3,7 @@ import ./looking { settle }
 import ./making { open_workshop }
 import ./masks { sample_design }
 import ./outlines { outlines_of }
+import ./sheet { expect_faces_on_sheet }
 
 with test_tabs
 
@@ -29,6 +30,15 @@ test "the sheet downloads, and prints alone at its true size" {
   box = tab.bounding_box(css("#sheet"))
   expect [box.width, box.height].map(pixels => (pixels * 25.4 / 96.0).round()) == [190.0, 245.0]
   expect not tab.is_visible("Download SVG") and not tab.is_visible(css("h1"))
+}
+
+test "the downloaded sheet shows both faces when it's laid by its own marks" {
+  set_time_limit(120s)
+  tab = open_workshop()
+  tab.click("Print on film")
+  settle()
+  tab.click("Download SVG")
+  expect_faces_on_sheet(tab.downloads()[0].text(), sample_design())
 }
 
 test "the maker is warned again before printing" {

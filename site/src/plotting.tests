@@ -1,0 +1,212 @@
+// A stand-in for a printer, with which tests read an SVG as ink on a page, in millimeters. It knows
+// only as much SVG as the sheet needs, and panics at the rest, so that no change is passed over.
+import html
+import ./geometry { Point, Pose, point, polar }
+
+pub data Line { from: Point, to: Point, is_dashed: Bool }
+pub data Label { at: Point, text: Text }
+data Fill { shape: Area, clip: Area? }
+
+pub type Printout {
+  pub size: Point = Point {},
+  pub lines: List<Line> = [],
+  pub labels: List<Label> = [],
+  fills: List<Fill> = [],
+}
+
+pub fn Printout.is_filled(self, at: Point) -> Bool {
+  @fills.any(fill => (fill.clip is not some(clip) or clip.has(at)) and fill.shape.has(at))
+}
+
+// What an element hands down to those inside it.
+type Context {
+  pose: Pose = Pose { rivet: Point {} },
+  scale: F64 = 1.0,
+  clip: Area? = none,
+  clip_being_defined: Text? = none,
+  text_at: Point? = none,
+}
+
+fn Context.on_page(self, at: Point) -> Point { @pose.to_stage(at.times(@scale)) }
+
+const known_attributes = "xmlns id class role aria-label width height viewbox font-family "
+  + "font-size transform clip-path d stroke stroke-width stroke-dasharray x y"
+
+pub fn printed(svg: Str) -> Printout {
+  var page = Printout {}, open: List<Context> = [Context {}], clips = Map<Text, Text>()
+  for token in html.tokens(svg) {
+    var context = copy open[open.size - 1]
+    match token {
+      :start(tag) => {
+        enter(edit context, tag, clips)
+        draw(edit page, edit context, edit clips, tag)
+        if not tag.is_self_closing { open.push(context) }
+      }
+      :end(_) => _ = open.pop()
+      :text(text) => if context.text_at is some(at) { page.labels.push(Label { at, text }) }
+      :comment(_) => continue
+    }
+  }
+
+  page
+}
+
+fn enter(edit context: Context, tag: html.Tag, clips: Map<Text, Text>) {
+  for (name, _) in tag.attributes {
+    if not known_attributes.split(' ').list().has(name) { panic("can't print {name}") }
+  }
+
+  for step in (tag.get("transform") else "").split(')') {
+    (name, some(arguments)) = step.trim().cut('(') else continue
+    match (name, numbers(arguments)) {
+      ("translate", [x, y]) => context.pose.rivet = context.on_page(point(x, y))
+      ("rotate", [degrees]) => context.pose.tilt += degrees
+      ("scale", [factor]) => context.scale *= factor
+      else => panic("can't print {step}")
+    }
+  }
+
+  if tag.get("clip-path") is some(address) {
+    context.clip = Area(traced(clips.get(address) else panic("there is no {address}"), context))
+  }
+}
+
+fn draw(edit page: Printout, edit context: Context, edit clips: Map<Text, Text>, tag: html.Tag) {
+  match tag.name {
+    "svg" => {
+      page.size = point(millimeters(tag, "width"), millimeters(tag, "height"))
+      [left, top, width, height] = numbers(needed(tag, "viewbox")) else panic("a bad viewBox")
+      context.scale *= page.size.x / width
+      context.pose.rivet = context.on_page(point(-left, -top))
+      expect page.size.y.is_near(height * context.scale, 0.001)
+    }
+    "clippath" => context.clip_being_defined = "url(#{needed(tag, "id")})"
+    "text" => context.text_at = context.on_page(point_of(needed(tag, "x"), needed(tag, "y")))
+    "path" => if context.clip_being_defined is some(address) {
+      clips[address] = needed(tag, "d")
+    } else {
+      draw_path(edit page, context, tag)
+    }
+    else => expect tag.name == "g"
+  }
+}
+
+fn draw_path(edit page: Printout, context: Context, tag: html.Tag) {
+  outlines = traced(needed(tag, "d"), context)
+  if tag.get("stroke") is none {
+    page.fills.push(Fill { shape: Area(outlines), clip: context.clip })
+    return
+  }
+
+  expect tag.get("stroke") == "black" and context.clip is none
+  expect 0.1 <= number(needed(tag, "stroke-width")) * context.scale <= 0.5
+  for outline in outlines {
+    [from, to] = outline else panic("can't print a bent line")
+    page.lines.push(Line { from, to, is_dashed: tag.get("stroke-dasharray") is not none })
+  }
+}
+
+// The corners of each of a path's outlines, on the page.
+fn traced(path: Str, context: Context) -> List<List<Point>> {
+  var outlines = List<List<Point>>(), pen = Point {}, start = 0
+  for end in 1..=path.size {
+    if end < path.size and path[end] is not 'A'..='Z' | 'a'..='z' { continue }
+    if path[start] == 'M' { outlines.push([]) }
+    for corner in corners_of(path[start], numbers(path[start + 1..end]), pen) {
+      outlines[outlines.size - 1].push(context.on_page(corner))
+      pen = corner
+    }
+
+    start = end
+  }
+
+  outlines
+}
+
+fn corners_of(command: u8, values: [F64], take pen: Point) -> List<Point> {
+  match (command, values) {
+    ('M' | 'L', [x, y]) => [point(x, y)]
+    ('H', [x]) => [point(x, pen.y)]
+    ('V', [y]) => [point(pen.x, y)]
+    ('A', [radius, other, _, large, sweep, x, y]) if other == radius and large == 0.0 =>
+      short_arc(pen, point(x, y), radius, if sweep == 1.0 { 1.0 } else { -1.0 })
+    ('Z', []) => []
+    ('l', _) => {
+      var corners = List<Point>()
+      for i in 0..values.size by 2 {
+        pen = pen.plus(point(values[i], values[i + 1]))
+        corners.push(pen)
+      }
+
+      corners
+    }
+    else => panic("can't print {Char(command)}")
+  }
+}
+
+// `way` is 1 for clockwise, and -1 for the other way.
+fn short_arc(from: Point, to: Point, radius: F64, way: F64) -> List<Point> {
+  half_sweep = way * (from.distance_to(to) / 2.0 / radius).asin().to_degrees()
+  first_angle = to.minus(from).angle() - way * 90.0 - half_sweep
+  middle = from.minus(polar(radius, first_angle))
+  List.filled_by(
+    200,
+    i => middle.plus(polar(radius, first_angle + half_sweep * F64(i + 1) / 100.0)),
+  )
+}
+
+// The sides of some outlines, sorted by the narrow columns of the page that they pass through.
+type Area { columns: Map<Int, List<(Point, Point)>> }
+
+fn column_of(x: F64) -> Int { (5.0 * x).floor().to_int_clamped() }
+
+fn Area.new(outlines: [List<Point>]) -> Area {
+  var columns = Map<Int, List<(Point, Point)>>()
+  for corners in outlines {
+    for i, from in corners {
+      to = corners[(i + 1) % corners.size]
+      for column in column_of(min(from.x, to.x))..=column_of(max(from.x, to.x)) {
+        columns.get_or_insert(column, []).push((from, to))
+      }
+    }
+  }
+
+  Area { columns }
+}
+
+// By SVG's usual rule, a point is inside if the outlines wind round it.
+fn Area.has(self, at: Point) -> Bool {
+  var windings = 0
+  for (a, b) in @columns.get(column_of(at.x)) else return false {
+    if (a.x < at.x) != (b.x < at.x) and a.y + (b.y - a.y) * (at.x - a.x) / (b.x - a.x) < at.y {
+      windings += if a.x < b.x { 1 } else { -1 }
+    }
+  }
+
+  windings != 0
+}
+
+fn needed(tag: html.Tag, name: Str) -> Str { tag.get(name) else panic("{tag.name} has no {name}") }
+
+fn millimeters(tag: html.Tag, name: Str) -> F64 {
+  number(needed(tag, name).strip_suffix("mm") else panic("{name} isn't in millimeters"))
+}
+
+fn point_of(x: Str, y: Str) -> Point { point(number(x), number(y)) }
+
+fn numbers(text: Str) -> List<F64> { text.replace(",", " ").words().list().map(number) }
+
+fn number(text: Str) -> F64 { text.to_float() else panic("{text} isn't a number") }
+
+test "the stand-in moves, turns, scales and clips as SVG does" {
+  page = printed(
+    `<svg width="50mm" height="40mm" viewBox="0 0 100 80">`
+      + `<clipPath id="dome"><path d="M -10 0 A 10 10 0 0 1 10 0 Z"/></clipPath>`
+      + `<g transform="translate(40 20) rotate(90)" clip-path="url(#dome)">`
+      + `<path transform="scale(2)" d="M0,9 l 0,-18 9,0 0,18"/></g></svg>`
+  )
+
+  // That leaves the lower right quarter of a disc of 5 mm around (20, 10).
+  expect page.is_filled(point(23.4, 13.4)) and not page.is_filled(point(23.7, 13.7))
+  expect not page.is_filled(point(22.0, 9.9)) and not page.is_filled(point(19.9, 12.0))
+}
