@@ -37,15 +37,24 @@ pub fn Gauge.new(spacing: Spacing) -> Gauge {
 // This one counts a ragged edge as too fine.
 pub fn Gauge.strict(spacing: Spacing) -> Gauge { Gauge { width: nib_width(spacing), bulges: [] } }
 
-// Whether a bulge has a row as wide as the nib close to its cell, and so can't fit a thin line.
+// The way that a line runs.
+pub type Run = upright | level
+
+// Whether a bulge is as wide as the nib close to its cell, both ways, and so can't fit a thin line.
 fn is_as_wide(bulge: Bulge, width: NibWidth) -> Bool {
-  any down in -4..=4 {
-    any start in 1 - width..=0 { has_row(bulge, width, start, down) }
+  spans(bulge, width, :upright) and spans(bulge, width, :level)
+}
+
+fn spans(bulge: Bulge, width: NibWidth, run: Run) -> Bool {
+  any along in -4..=4 {
+    any start in 1 - width..=0 { spans_at(bulge, width, run, start, along) }
   }
 }
 
-fn has_row(bulge: Bulge, width: NibWidth, start: NibCorner, down: Int) -> Bool {
-  every across in start..start + width { bulge.covers(across, down) }
+fn spans_at(bulge: Bulge, width: NibWidth, run: Run, start: NibCorner, along: Int) -> Bool {
+  every aside in start..start + width {
+    if run == :upright { bulge.covers(aside, along) } else { bulge.covers(along, aside) }
+  }
 }
 
 // Says for each cell, in the order of `Face.cells`, whether it's too fine.
@@ -129,58 +138,97 @@ spec fn is_bold(face: Face, gauge: Gauge, x: Position, y: Position) -> Bool {
   has_room(face, gauge.width, x, y) or any bulge in gauge.bulges { bulge.fits(face, x, y) }
 }
 
-// The harm, without the nib: an upright line or gap that is under two stripes wide never goes
-// unreported. `left` and `right` are columns of the other color, on each side of it.
+// Whether the other color runs straight past a cell for 3.6 mm, this many cells to one side of it.
+spec fn has_wall(face: Face, x: Position, y: Position, run: Run, aside: Int) -> Bool {
+  -8 <= aside <= 8 and every along in -4..=4 {
+    face.is_ink(x, y)
+      != if run == :upright {
+        face.is_ink(x + aside, y + along)
+      } else {
+        face.is_ink(x + along, y + aside)
+      }
+  }
+}
+
+// The harm, without the nib: an upright or level line or gap that is under two stripes wide never
+// goes unreported.
 pub proof fn thin_lines_are_reported(
   face: Face,
   spacing: Spacing,
   cell: Int,
-  left: Int,
-  right: Int,
+  run: Run,
+  before: Int,
+  after: Int,
 ) {
   spec x = cell % cells_across
   spec y = cell / cells_across
 
-  require 0 <= cell < cell_count and left < x < right
-  require (right - left - 1) * dots_per_cell < 2 * spacing
-  require every row in y - 4..=y + 4 {
-    face.is_ink(left, row) != face.is_ink(x, y) and face.is_ink(right, row) != face.is_ink(x, y)
-  }
+  require 0 <= cell < cell_count and before < 0 < after
+  require (after - before - 1) * dots_per_cell < 2 * spacing
+  require has_wall(face, x, y, run, before) and has_wall(face, x, y, run, after)
 
   claim too_fine(face, spacing)[cell]
 
-  width = nib_width(spacing)
-  prove every across in 0..width { is_in_disc(width, across, width / 2) }
+  no_nib_fits_between(face, nib_width(spacing), x, y, run, before, after)
+  no_bulge_fits_between(face, Gauge(spacing), x, y, run, before, after)
+}
+
+proof fn no_nib_fits_between(
+  face: Face,
+  width: NibWidth,
+  x: Position,
+  y: Position,
+  run: Run,
+  before: Int,
+  after: Int,
+) {
+  require before < 0 < after and after - before - 1 < width
+  require has_wall(face, x, y, run, before) and has_wall(face, x, y, run, after)
+  claim not has_room(face, width, x, y)
+
+  prove every i in 0..width {
+    is_in_disc(width, i, width / 2) and is_in_disc(width, width / 2, i)
+  }
+
   prove every down in 0..width {
     every across in 0..width {
       not is_one_color(face, width, x - across, y - down, face.is_ink(x, y))
     }
   } by {
-    // The nib's middle row is its full width, so it runs into one side or the other.
-    side = if x - across <= left { left } else { right }
-    prove is_in_disc(width, side - (x - across), width / 2)
-    prove face.is_ink(side, y - down + width / 2) != face.is_ink(x, y)
+    // The nib's middle row and column are its full width, so one of them runs into a wall.
+    start = if run == :upright { -across } else { -down }
+    wall = if start <= before { before } else { after }
+    column = if run == :upright { wall - start } else { width / 2 }
+    row = if run == :upright { width / 2 } else { wall - start }
+    prove is_in_disc(width, column, row)
+    prove face.is_ink(x - across + column, y - down + row) != face.is_ink(x, y)
   }
-
-  proof no_bulge_fits(face, Gauge(spacing), x, y, left, right)
 }
 
-proof fn no_bulge_fits(face: Face, gauge: Gauge, x: Position, y: Position, left: Int, right: Int) {
-  require left < x < right and right - left - 1 < gauge.width
-  require every row in y - 4..=y + 4 {
-    face.is_ink(left, row) != face.is_ink(x, y) and face.is_ink(right, row) != face.is_ink(x, y)
-  }
-
+proof fn no_bulge_fits_between(
+  face: Face,
+  gauge: Gauge,
+  x: Position,
+  y: Position,
+  run: Run,
+  before: Int,
+  after: Int,
+) {
+  require before < 0 < after and after - before - 1 < gauge.width
+  require has_wall(face, x, y, run, before) and has_wall(face, x, y, run, after)
   claim every bulge in gauge.bulges { not bulge.fits(face, x, y) }
 
   prove every bulge in gauge.bulges { not bulge.fits(face, x, y) } by {
-    prove every down in -4..=4 {
+    prove spans(bulge, gauge.width, run)
+    prove every along in -4..=4 {
       every start in 1 - gauge.width..=0 {
-        not (has_row(bulge, gauge.width, start, down) and bulge.fits(face, x, y))
+        not (spans_at(bulge, gauge.width, run, start, along) and bulge.fits(face, x, y))
       }
     } by {
-      side = if x + start <= left { left } else { right }
-      prove if has_row(bulge, gauge.width, start, down) { bulge.covers(side - x, down) }
+      wall = if start <= before { before } else { after }
+      prove if spans_at(bulge, gauge.width, run, start, along) {
+        if run == :upright { bulge.covers(wall, along) } else { bulge.covers(along, wall) }
+      }
     }
   }
 }

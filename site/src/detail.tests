@@ -24,6 +24,12 @@ test "an empty pad and a full one are fine at any spacing" {
   expect count_too_fine(Face.blank().inverted(), spacing) == 0
 }
 
+// One that was dropped would leave the proofs true, and have some bold edge called too fine.
+test "every bulge passes the check that the proofs rely on" {
+  spacing = each(6, 8, 10, 12, 14, 16)
+  expect Gauge(spacing).bulges.size == 180
+}
+
 test "a line or a gap has to be two stripes wide" {
   (spacing, enough) = each((6, 3), (8, 4), (12, 6), (16, 8))
   is_ink = each(true, false)
