@@ -79,6 +79,27 @@ test "a lone dot or line from a brush under two stripes wide is reported" (seed:
   })
 }
 
+// The one line that is let off has the same cells as a line from a brush of two stripes can have.
+// design.tests has it show in the fans.
+fn Trial.may_pass(self, brush: F64) -> Bool {
+  is_near_diagonal = (@pose.tilt.floor_mod(90.0) - 45.0).abs() < 9.0
+  [8, 14].has(@spacing) and brush > @two_stripes() - 0.6 and is_near_diagonal
+}
+
+test "every cell of a thin line or gap is reported, at any slant" (seed: u64) {
+  set_time_limit(120s)
+  for_trials(seed, (edit trial, share) => {
+    (ground, gauge) = (copy trial.face, Gauge(trial.spacing))
+    widest = trial.two_stripes() - 0.4
+    brush = widest - (widest - 0.8) * share * share
+    trial.mark(point(-12.0, 0.0), point(12.0, 0.0), brush)
+    cells = List.filled_by(170 * 170, i => i).filter(i => trial.face.cells[i] != ground.cells[i])
+    missed = cells.count(i => not gauge.is_too_fine(trial.face, i % 170, i / 170))
+    expect cells.size >= 80
+    expect missed == 0 or trial.may_pass(brush)
+  })
+}
+
 fn Trial.marked_cells(self) -> Int { @face.cells.count(is_ink => is_ink == @is_ink) }
 
 // A speck that lands on fewer than its usual four cells may only fill a step in the ragged edge.

@@ -12,21 +12,23 @@ const directions = 180
 
 const reach = 10
 type Distance = Int where -reach <= it <= reach
-type Offset { across: Distance, down: Distance }
+pub data Offset { across: Distance, down: Distance }
 
 pub type Position = Int where 0 <= it < cells_across
 
 // `inside` is a round dot whose edge runs through the cell, and `outside` is what lies just beyond
-// that edge. Without `outside`, a bulge would also fit the mouth of a narrow gap.
-pub type Bulge { inside: List<Offset>, outside: List<Offset> }
+// that edge. Without `outside`, a bulge would also fit the mouth of a narrow gap. `nib_corner`
+// is where the nib's top left corner goes, for it to lie wholly in the dot.
+pub type Bulge { inside: List<Offset>, outside: List<Offset>, pub readonly nib_corner: Offset }
 
 pub fn bulges_for(nib_width: Int) -> List<Bulge> {
-  radius = (F64(nib_width) + extra_width) / 2.0
-  List.filled_by(directions, i => bulge_toward(polar(1.0, F64(i * 360 / directions)), radius))
+  List.filled_by(directions, i => bulge_toward(polar(1.0, F64(i * 360 / directions)), nib_width))
 }
 
-fn bulge_toward(outward: Point, radius: F64) -> Bulge {
-  var bulge = Bulge { inside: [], outside: [] }
+fn bulge_toward(outward: Point, nib_width: Int) -> Bulge {
+  radius = (F64(nib_width) + extra_width) / 2.0
+  corner = outward.times(-radius).minus(point(0.5, 0.5).times(F64(nib_width - 1)))
+  var bulge = Bulge { inside: [], outside: [], nib_corner: nearest_offset(corner) }
   for down in -reach..=reach {
     for across in -reach..=reach {
       squared_distance = F64(across * across + down * down)
@@ -37,6 +39,13 @@ fn bulge_toward(outward: Point, radius: F64) -> Bulge {
   }
 
   bulge
+}
+
+fn nearest_offset(at: Point) -> Offset {
+  Offset {
+    across: at.x.round().to_int_clamped(-reach, reach),
+    down: at.y.round().to_int_clamped(-reach, reach),
+  }
 }
 
 pub fn Bulge.covers(self, across: Int, down: Int) -> Bool {

@@ -7,6 +7,8 @@
 import ./bulge { Bulge, Position, bulges_for }
 import ./face { Face, cell_count, cells_across, dots_per_cell, is_in_disc }
 
+part thin_lines
+
 // The distance from one stripe to the next, in dots.
 pub type Spacing = Int where 6 <= it <= 16 and it % 2 == 0
 
@@ -14,7 +16,7 @@ pub const usual_spacing: Spacing = 8
 
 // These are in cells. The nib may hang over the pad's edge, where there is no ink.
 pub type NibWidth = Int where 3 <= it <= 8
-type NibCorner = Int where -8 <= it < cells_across
+type NibCorner = Int where -8 <= it <= cells_across
 
 pub fn nib_width(spacing: Spacing) -> NibWidth {
   claim result * dots_per_cell == 2 * spacing
@@ -24,36 +26,26 @@ pub fn nib_width(spacing: Spacing) -> NibWidth {
 
 // What a drawing is measured with.
 pub type Gauge { pub readonly width: NibWidth, bulges: List<Bulge> }
-  claim every bulge in @bulges { is_as_wide(bulge, @width) }
+  claim every bulge in @bulges { holds_nib(bulge, @width) }
 
 pub fn Gauge.new(spacing: Spacing) -> Gauge {
   claim result.width == nib_width(spacing)
 
-  // Bulges are worked out with sines, which a proof can't follow, so their widths are checked here.
+  // Bulges are worked out with sines, which a proof can't follow, so each is checked here.
   width = nib_width(spacing)
-  Gauge { width, bulges: bulges_for(width).filter(bulge => is_as_wide(bulge, width)) }
+  Gauge { width, bulges: bulges_for(width).filter(bulge => holds_nib(bulge, width)) }
 }
 
 // This one counts a ragged edge as too fine.
 pub fn Gauge.strict(spacing: Spacing) -> Gauge { Gauge { width: nib_width(spacing), bulges: [] } }
 
-// The way that a line runs.
-pub type Run = upright | level
-
-// Whether a bulge is as wide as the nib close to its cell, both ways, and so can't fit a thin line.
-fn is_as_wide(bulge: Bulge, width: NibWidth) -> Bool {
-  spans(bulge, width, :upright) and spans(bulge, width, :level)
-}
-
-fn spans(bulge: Bulge, width: NibWidth, run: Run) -> Bool {
-  any along in -4..=4 {
-    any start in 1 - width..=0 { spans_at(bulge, width, run, start, along) }
-  }
-}
-
-fn spans_at(bulge: Bulge, width: NibWidth, run: Run, start: NibCorner, along: Int) -> Bool {
-  every aside in start..start + width {
-    if run == :upright { bulge.covers(aside, along) } else { bulge.covers(along, aside) }
+// Whether a bulge holds the whole nib right beside its cell, and so can't fit a thin line.
+fn holds_nib(bulge: Bulge, width: NibWidth) -> Bool {
+  (left, top) = (bulge.nib_corner.across, bulge.nib_corner.down)
+  -width <= left <= 1 and -width <= top <= 1 and every down in 0..width {
+    every across in 0..width {
+      not is_in_disc(width, across, down) or bulge.covers(left + across, top + down)
+    }
   }
 }
 
@@ -136,99 +128,4 @@ spec fn has_room(face: Face, width: NibWidth, x: Position, y: Position) -> Bool 
 
 spec fn is_bold(face: Face, gauge: Gauge, x: Position, y: Position) -> Bool {
   has_room(face, gauge.width, x, y) or any bulge in gauge.bulges { bulge.fits(face, x, y) }
-}
-
-// Whether the other color runs straight past a cell for 3.6 mm, this many cells to one side of it.
-spec fn has_wall(face: Face, x: Position, y: Position, run: Run, aside: Int) -> Bool {
-  -8 <= aside <= 8 and every along in -4..=4 {
-    face.is_ink(x, y)
-      != if run == :upright {
-        face.is_ink(x + aside, y + along)
-      } else {
-        face.is_ink(x + along, y + aside)
-      }
-  }
-}
-
-// The harm, without the nib: an upright or level line or gap that is under two stripes wide never
-// goes unreported.
-pub proof fn thin_lines_are_reported(
-  face: Face,
-  spacing: Spacing,
-  cell: Int,
-  run: Run,
-  before: Int,
-  after: Int,
-) {
-  spec x = cell % cells_across
-  spec y = cell / cells_across
-
-  require 0 <= cell < cell_count and before < 0 < after
-  require (after - before - 1) * dots_per_cell < 2 * spacing
-  require has_wall(face, x, y, run, before) and has_wall(face, x, y, run, after)
-
-  claim too_fine(face, spacing)[cell]
-
-  no_nib_fits_between(face, nib_width(spacing), x, y, run, before, after)
-  no_bulge_fits_between(face, Gauge(spacing), x, y, run, before, after)
-}
-
-proof fn no_nib_fits_between(
-  face: Face,
-  width: NibWidth,
-  x: Position,
-  y: Position,
-  run: Run,
-  before: Int,
-  after: Int,
-) {
-  require before < 0 < after and after - before - 1 < width
-  require has_wall(face, x, y, run, before) and has_wall(face, x, y, run, after)
-  claim not has_room(face, width, x, y)
-
-  prove every i in 0..width {
-    is_in_disc(width, i, width / 2) and is_in_disc(width, width / 2, i)
-  }
-
-  prove every down in 0..width {
-    every across in 0..width {
-      not is_one_color(face, width, x - across, y - down, face.is_ink(x, y))
-    }
-  } by {
-    // The nib's middle row and column are its full width, so one of them runs into a wall.
-    start = if run == :upright { -across } else { -down }
-    wall = if start <= before { before } else { after }
-    column = if run == :upright { wall - start } else { width / 2 }
-    row = if run == :upright { width / 2 } else { wall - start }
-    prove is_in_disc(width, column, row)
-    prove face.is_ink(x - across + column, y - down + row) != face.is_ink(x, y)
-  }
-}
-
-proof fn no_bulge_fits_between(
-  face: Face,
-  gauge: Gauge,
-  x: Position,
-  y: Position,
-  run: Run,
-  before: Int,
-  after: Int,
-) {
-  require before < 0 < after and after - before - 1 < gauge.width
-  require has_wall(face, x, y, run, before) and has_wall(face, x, y, run, after)
-  claim every bulge in gauge.bulges { not bulge.fits(face, x, y) }
-
-  prove every bulge in gauge.bulges { not bulge.fits(face, x, y) } by {
-    prove spans(bulge, gauge.width, run)
-    prove every along in -4..=4 {
-      every start in 1 - gauge.width..=0 {
-        not (spans_at(bulge, gauge.width, run, start, along) and bulge.fits(face, x, y))
-      }
-    } by {
-      wall = if start <= before { before } else { after }
-      prove if spans_at(bulge, gauge.width, run, start, along) {
-        if run == :upright { bulge.covers(wall, along) } else { bulge.covers(along, wall) }
-      }
-    }
-  }
 }
