@@ -1,10 +1,12 @@
 // Helpers with which tests judge how well an overlay shows a face. Their measurements are written
 // out, so that a slip in the program's own can't move both sides.
 import random
-import ./design { Design }
+import ./design { Design, Films }
 import ./detail { Spacing }
 import ./face { Face, is_on_pad }
-import ./geometry { Point, point }
+import ./film { Placement }
+import ./geometry { Point, Pose, point }
+import ./secret { Alignment }
 
 // A place on the pad, which is given in cells, in dots from the pivot.
 pub fn from_pivot(on_pad: Point) -> Point { point(4.0 * on_pad.x - 340.0, 4.0 * on_pad.y - 970.0) }
@@ -14,6 +16,23 @@ pub fn checkered(spacing: Spacing, seed: u16) -> Design {
   first = Face.inked_where((x, y) => (x / 50 + y / 64) % 2 == 0)
   second = Face.inked_where((x, y) => ((x + y) / 70 + (x - y + 170) / 90) % 2 == 0)
   Design { first, second, spacing, seed }
+}
+
+// A pair's films as the screen lays them, with the pivot at the foot of the picture.
+pub type Laid { films: read Films, back_at: Placement, front_at: Placement }
+
+const pivot = point(1000.0, 1100.0)
+
+pub fn Laid.new(films: Films, alignment: Alignment) -> Laid {
+  back_at = films.back.placed(Pose { rivet: pivot.minus(alignment.pivot) })
+  front_at = films.front.placed(Pose { rivet: pivot, tilt: F64(alignment.turn) })
+  Laid { films, back_at, front_at }
+}
+
+// The point is in dots from the pivot.
+pub fn Laid.is_dark(self, at: Point) -> Bool {
+  (x, y) = ((pivot.x + at.x).to_int_clamped(), (pivot.y + at.y).to_int_clamped())
+  @films.back.darkens(@back_at, x, y) or @films.front.darkens(@front_at, x, y)
 }
 
 // How many percent are dark under a face's ink, and under its paper.
@@ -40,4 +59,4 @@ fn is_near_outline(face: Face, x: Int, y: Int, reach: Int) -> Bool {
   }
 }
 
-pub fn percent(part: Int, whole: Int) -> F64 { 100.0 * F64(part) / F64(whole) }
+fn percent(part: Int, whole: Int) -> F64 { 100.0 * F64(part) / F64(whole) }
