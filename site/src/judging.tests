@@ -53,7 +53,7 @@ pub fn tones_of(face: Face, spacing: Spacing, is_dark: fn(Point) -> Bool) -> Ton
   Tones { ink: percent(dark[0], tried[0]), paper: percent(dark[1], tried[1]) }
 }
 
-fn is_near_outline(face: Face, x: Int, y: Int, reach: Int) -> Bool {
+pub fn is_near_outline(face: Face, x: Int, y: Int, reach: Int) -> Bool {
   any down in -reach..=reach {
     any across in -reach..=reach { face.is_ink(x + across, y + down) != face.is_ink(x, y) }
   }
