@@ -1,6 +1,9 @@
+import codec
+import sha256
 import ./detail { Spacing }
 import ./face { Face }
 import ./geometry { Point, Pose, point }
+import ./judging { checkered }
 import ./secret { Alignment }
 
 // Neither face is symmetrical, so a flip or a swap would show.
@@ -64,4 +67,15 @@ test "the finest line that draws no warning shows, and one a quarter as wide is 
   rows = List.filled_by(40, i => 45 + 2 * i)
   expect rows.sum(y => percent_dark(films, alignment, (60, y), width: 8)) / 40 >= 90
   expect rows.sum(y => percent_dark(films, alignment, (110, y), width: 8)) / 40 <= 68
+}
+
+// A link or a saved drawing holds only a design, and a fan that was printed from it earlier has to
+// suit one that is printed today.
+test "a design always makes the very same pair" {
+  set_time_limit(120s)
+  design = checkered(8, 55)
+  (films, secret) = (design.films(), design.secret())
+  expect secret == Secret { pivot: point(-44.0, 41.0), first_turn: -15, second_turn: 19 }
+  expect [films.back, films.front].map(film => codec.hex(sha256.sha256(film.ink)[..4])).join(" ")
+    == "d8e304ce 5a81fb1a"
 }

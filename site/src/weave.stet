@@ -22,6 +22,8 @@ pub fn Shading.at(self, step: Int) -> read Shades { @spokes[step + stripe_reach]
 // All of one fan's stripes.
 pub data Pattern { first_step: Int, spokes: List<Spoke> }
 
+pub spec fn Pattern.has(self, step: Int) -> Bool { 0 <= step - @first_step < @spokes.size }
+
 pub fn Pattern.at(self, step: Int) -> read Spoke { @spokes[step - @first_step] }
 
 fn steps_turned(secret: Secret, expression: Expression) -> Int {
