@@ -22,6 +22,9 @@ pub fn is_on_fan(at: Point) -> Bool {
   at.length() <= outer_radius and at.y * right_side.x <= at.x.abs() * right_side.y
 }
 
+// The leaf is the part that has stripes.
+pub fn is_on_leaf(at: Point) -> Bool { is_on_fan(at) and at.length() >= inner_radius }
+
 pub fn Fan.to_film(self) -> Film {
   rivet = point(F64(film_width / 2), outer_radius)
   var ink = List.filled(film_width * film_height, u8(0))
@@ -29,7 +32,7 @@ pub fn Fan.to_film(self) -> Film {
   for y in 0..film_height {
     for x in 0..film_width {
       at = point(F64(x) + 0.5, F64(y) + 0.5).minus(rivet)
-      if not is_on_fan(at) or at.length() < inner_radius { continue }
+      if not is_on_leaf(at) { continue }
       band = @band_at(at, band)
       if band % 2 == 0 { ink[y * film_width + x] = 1 }
     }

@@ -13,13 +13,17 @@ pub data Alignment { pivot: Point, turn: Int }
 type LeftTurn = Int where -22 <= it <= -14
 type RightTurn = Int where 14 <= it <= 22
 
+// The pivot is never at the back fan's rivet, which is where anyone would try first. Nor is it so
+// far off that the face leaves that fan.
+pub type Pivot = Point where 30.0 <= it.x.abs() <= 65.0 and 0.0 <= it.y <= 45.0
+
 // The expressions share their pivot, so that a flick is enough to go from one to the other.
-pub data Secret { pivot: Point, first_turn: LeftTurn, second_turn: RightTurn }
+pub data Secret { pivot: Pivot, first_turn: LeftTurn, second_turn: RightTurn }
 
 pub fn Secret.from_seed(seed: Int) -> Secret {
-  var rng = random.new(seed)
+  claim never panics  // So every seed keeps to the ranges above.
 
-  // The pivot is never at the back fan's rivet, which is where anyone would try first.
+  var rng = random.new(seed)
   side = if rng.chance(0.5) { -1.0 } else { 1.0 }
   pivot = point(side * F64(30 + rng.below(36)), F64(rng.below(46)))
   Secret { pivot, first_turn: -14 - rng.below(9), second_turn: 14 + rng.below(9) }

@@ -1,4 +1,4 @@
-import ./geometry { Point }
+import ./geometry { point }
 import ./stripes { full_shade }
 
 fn dark_only_at(step: Int) -> Shading {
@@ -8,7 +8,7 @@ fn dark_only_at(step: Int) -> Shading {
 }
 
 test "each face's bend is handed on from fan to fan" {
-  secret = Secret { pivot: Point {}, first_turn: -15, second_turn: 20 }
+  secret = Secret { pivot: point(30.0, 0.0), first_turn: -15, second_turn: 20 }
   start = List.filled(140, Spoke([100, 200, 300, 400]))
   (back, front) = weave(start, dark_only_at(-100), dark_only_at(40), secret)
   expect back.at(-100).edges == [100, 200, 300, 400]
