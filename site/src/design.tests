@@ -2,9 +2,9 @@ import codec
 import sha256
 import ./detail { Spacing }
 import ./face { Face }
-import ./geometry { Point, Pose, point }
-import ./judging { checkered }
-import ./secret { Alignment }
+import ./geometry { Point, Pose, point, polar }
+import ./judging { Laid, checkered, tones_of }
+import ./secret { Alignment, Expression }
 
 // Neither face is symmetrical, so a flip or a swap would show.
 fn halves(spacing: Spacing, seed: u16) -> Design {
@@ -67,6 +67,43 @@ test "the finest line that draws no warning shows, and one a quarter as wide is 
   rows = List.filled_by(40, i => 45 + 2 * i)
   expect rows.sum(y => percent_dark(films, alignment, (60, y), width: 8)) / 40 >= 90
   expect rows.sum(y => percent_dark(films, alignment, (110, y), width: 8)) / 40 <= 68
+}
+
+// These seeds put the pivot furthest out, and the angles furthest apart or closest together.
+test "the films show each face right out to the pad's rim" {
+  set_time_limit(120s)
+  design = checkered(each(6, 10, 16), u16(each(22_209, 1276, 36_579)))
+  films = design.films()
+
+  // A turned film is sampled at whole dots, which puts about a quarter of a dot wrong per stripe.
+  specks = 28.0 / F64(design.spacing)
+  for expression in Expression.all {
+    laid = Laid(films, design.secret().alignment(expression))
+    tones = tones_of(design.face(expression), design.spacing, at => laid.is_dark(at))
+    expect tones.ink >= 100.0 - specks
+    expect 48.0 <= tones.paper <= 52.0 + specks
+  }
+}
+
+// One face all dark and the other all light drives the stripes as far as they can go.
+test "the stripes fill each leaf, out to its corners and no further" {
+  set_time_limit(120s)
+  (first, seed) = (each(Face.blank(), Face.blank().inverted()), each(22_209, 36_579))
+  films = Design { first, second: first.inverted(), spacing: each(6, 16), seed: u16(seed) }.films()
+  for film in [films.back, films.front] {
+    for angle in [-54.5, 0.0, 54.5] {
+      expect ink_on_ray(film, angle, 221) >= 5 and ink_on_ray(film, angle, 969) >= 5
+      expect ink_on_ray(film, angle, 189) == 0 and ink_on_ray(film, angle, 1001) == 0
+    }
+
+    expect [-55.5, 55.5].all(angle => ink_on_ray(film, angle, 600) == 0)
+  }
+}
+
+// Counts the dark dots in the 30 that begin this far from the rivet.
+fn ink_on_ray(film: Film, angle: F64, from: Int) -> Int {
+  dots = List.filled_by(30, i => film.rivet.plus(polar(F64(from + i), angle)))
+  dots.count(at => film.is_dark(at.x.floor().to_int_clamped(), at.y.floor().to_int_clamped()))
 }
 
 // A link or a saved drawing holds only a design, and a fan that was printed from it earlier has to

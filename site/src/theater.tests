@@ -94,6 +94,31 @@ test "the face is in neither fan alone" {
   }
 }
 
+// Whether each of 150 pixels is dark, on a slanted line through the mask and out onto both wings.
+fn pixels_across(tab: BrowserTab) -> List<Bool> {
+  canvas = css(".screen canvas")
+  scale = tab.bounding_box(canvas).width / 2000.0
+  List.filled_by(150, i => {
+    (x, y) = (330.5 + 10.0 * F64(i), 370.5 + 2.0 * F64(i))
+    tab.color_at(canvas, x * scale, y * scale).a > 0
+  })
+}
+
+test "a pixel of the stage is dark exactly when it's dark with one fan or the other alone" {
+  set_time_limit(120s)
+  tab = open_theater()
+  pin_the_player(tab)
+  tab.type("Angle", each("14", "3"))
+  settle()
+  both = pixels_across(tab)
+  tab.click("Green only")
+  green = pixels_across(tab)
+  tab.click("Red only")
+  red = pixels_across(tab)
+  expect both == List.filled_by(150, i => green[i] or red[i])
+  expect both != green and both != red and both.has(false)
+}
+
 test "the game can be played by keyboard" {
   set_time_limit(120s)
   tab = open_theater()
