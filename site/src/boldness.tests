@@ -80,7 +80,7 @@ test "a lone dot or line from a brush under two stripes wide is reported" (seed:
 }
 
 // The one line that is let off has the same cells as a line from a brush of two stripes can have.
-// design.tests has it show in the fans.
+// showing.tests has it show in the fans.
 fn Trial.may_pass(self, brush: F64) -> Bool {
   is_near_diagonal = (@pose.tilt.floor_mod(90.0) - 45.0).abs() < 9.0
   [8, 14].has(@spacing) and brush > @two_stripes() - 0.6 and is_near_diagonal
