@@ -36,19 +36,8 @@ proof fn pad_is_in_sector(x: Dot, y: Dot) {
   require is_on_pad(x / dots_per_cell, y / dots_per_cell)
   claim is_in_sector(pad_corner.plus(point(F64(x) + 0.5, F64(y) + 0.5)))
 
-  (across, down) = ((2 * (x / 4) - 169).abs(), 2 * (y / 4) - 169)
-  disc_is_under_tangent(across, down)
+  // The same in whole half dots, with one to spare for rounding.
   prove 1000 * (2 * x - 679).abs() <= 648 * (1939 - 2 * y) - 1000
-}
-
-proof fn disc_is_under_tangent(across: Int, down: Int) {
-  require across * across + down * down <= 170 * 170
-  claim 1000 * across + 648 * down <= 202_600
-
-  (out, along) = (1000 * across + 648 * down, 648 * across - 1000 * down)
-  prove out * out + along * along == 1_419_904 * (across * across + down * down)
-  prove out * out <= 1_419_904 * 170 * 170
-  prove if out > 202_600 { out * out > 202_600 * 202_600 }
 }
 
 proof fn sector_is_on_back(at: Point, pivot: Pivot) {

@@ -100,10 +100,6 @@ pub proof fn slanted_lines_are_reported(face: Face, spacing: Spacing, cell: Int,
   } by {
     prove not (strip.has(left + column, top + row)
       and strip.has(left + other_column, top + other_row))
-    prove face.is_ink(x + left + column, y + top + row) != face.is_ink(x, y)
-      or face.is_ink(x + left + other_column, y + top + other_row) != face.is_ink(x, y)
-    colors_the_nib(face, width, x + left, y + top, face.is_ink(x, y), column, row)
-    colors_the_nib(face, width, x + left, y + top, face.is_ink(x, y), other_column, other_row)
   }
 
   reported_unless_beside_nib(face, spacing, cell)
@@ -149,14 +145,10 @@ proof fn nib_is_wider(spacing: Spacing, strip: Strip) {
   prove more * more + less * less == strip.across * strip.across + strip.down * strip.down
   prove less * less <= less * more <= more * more
   prove dots * dots * (more * more + less * less) <= reach * reach by { cases width }
-  prove spread * spread <= reach * reach
-  prove reach >= 0
   roots_keep_order(spread, reach)
   prove reach
-      == dots_per_cell
-        * (strip.across * (width - 1 - 2 * cell.0) + strip.down * (width - 1 - 2 * cell.1)) by {
-    cases width
-  }
+    == dots_per_cell
+      * (strip.across * (width - 1 - 2 * cell.0) + strip.down * (width - 1 - 2 * cell.1))
 }
 
 // Whatever a cell is let off for, a whole nib of its color lies over it or right beside it.
@@ -182,24 +174,7 @@ proof fn reported_unless_beside_nib(face: Face, spacing: Spacing, cell: Int) {
   }
 }
 
-proof fn colors_the_nib(
-  face: Face,
-  width: NibWidth,
-  left: NibCorner,
-  top: NibCorner,
-  is_ink: Bool,
-  across: Int,
-  down: Int,
-) {
-  require is_in_disc(width, across, down)
-  claim if is_one_color(face, width, left, top, is_ink) {
-    face.is_ink(left + across, top + down) == is_ink
-  }
-}
-
 proof fn roots_keep_order(small: Int, large: Int) {
   require large >= 0 and small * small <= large * large
   claim small <= large
-
-  prove if small > large { (small - large) * (small + large) > 0 }
 }
