@@ -79,11 +79,21 @@ test "a lone dot or line from a brush under two stripes wide is reported" (seed:
   })
 }
 
-// The one line that is let off has the same cells as a line from a brush of two stripes can have.
-// showing.tests has it show in the fans.
+// The cells can't tell this line from a wider one. showing.tests has it show in the fans.
 fn Trial.may_pass(self, brush: F64) -> Bool {
   is_near_diagonal = (@pose.tilt.floor_mod(90.0) - 45.0).abs() < 9.0
   [8, 14].has(@spacing) and brush > @two_stripes() - 0.6 and is_near_diagonal
+}
+
+test "a diagonal 0.4 mm under two stripes can have the very cells of one that is two stripes" {
+  (thin, wide) = each((1.2, 1.6), (2.4, 2.8))
+  faces = [thin, wide].map(brush => {
+    var face = Face.blank()
+    line(edit face, point(-40.0, -40.0), point(40.0, 40.0), brush)
+    face
+  })
+
+  expect faces[0] == faces[1]
 }
 
 test "every cell of a thin line or gap is reported, at any slant" (seed: u64) {
