@@ -55,6 +55,25 @@ test "slide to the pivot, turn to one face, and flick to the other" {
   expect face_seen(tab) == "Tragedy"
 }
 
+test "a long flick from one face stops at the other" {
+  set_time_limit(120s)
+  tab = open_theater()
+  pin_the_player(tab)
+  drag(tab, (1000.0, 390.0), (1200.0, 390.0))
+
+  // The hand itself goes 39 degrees, which is 8 past Tragedy.
+  tab.point_at(screen(), 800.0, 490.0)
+  tab.pointer_down()
+  for i in 1..=7 {
+    wait(16ms)
+    tab.point_at(screen(), 800.0 + 60.0 * F64(i), 490.0)
+  }
+
+  tab.pointer_up()
+  settle()
+  expect face_seen(tab) == "Tragedy"
+}
+
 test "pulling the pin a little way out loses the face" {
   set_time_limit(120s)
   tab = open_theater()
