@@ -1,4 +1,4 @@
-import test_tabs { BrowserTab, css }
+import test_tabs { BrowserTab, css, wait }
 import ./looking { drag, open_theater, screen, settle }
 
 with test_tabs
@@ -64,6 +64,48 @@ test "the gauge points to the face that is still hidden" {
   settle()
   tab.type("Angle", "-15")
   expect readings(tab)[1] == "Cold"
+}
+
+// Moves the hand along a level line in 100 ms, and lets go while it's still moving.
+fn flick(tab: BrowserTab, from: F64, to: F64, y: F64) {
+  for i in 1..=5 {
+    wait(20ms)
+    tab.point_at(screen(), from + (to - from) * F64(i) / 5.0, y)
+  }
+
+  tab.pointer_up()
+  settle()
+}
+
+fn take_hold(tab: BrowserTab, x: F64, y: F64) {
+  tab.point_at(screen(), x, y)
+  tab.pointer_down()
+}
+
+test "a flick of any length, anywhere on the leaf, goes from each face to the other" {
+  set_time_limit(120s)
+  (tab, y) = (open_pinned(), each(200.0, 500.0, 800.0))
+  tab.click("Find a face for me")
+  settle()
+  for length in [200.0, 400.0, 700.0, 1100.0] {
+    take_hold(tab, 800.0, y)
+    flick(tab, 800.0, 800.0 + length, y)
+    expect readings(tab)[0] == "Tragedy"
+    take_hold(tab, 1200.0, y)
+    flick(tab, 1200.0, 1200.0 - length, y)
+    expect readings(tab)[0] == "Comedy"
+  }
+}
+
+test "a face that a slow drag has left behind doesn't catch the flick that ends it" {
+  set_time_limit(120s)
+  tab = open_pinned()
+  take_hold(tab, 700.0, 390.0)
+  tab.point_at(screen(), 1000.0, 390.0)
+  expect readings(tab)[2] == "10.8° left"
+  wait(1s)
+  flick(tab, 1000.0, 1500.0, 390.0)
+  expect readings(tab)[0] == "Tragedy"
 }
 
 test "a second finger is ignored, and an interrupted touch lets go" {

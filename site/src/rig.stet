@@ -118,16 +118,38 @@ pub fn Rig.turned(self, layer: Layer, degrees: F64) -> Rig {
   })
 }
 
-// Lets go of a pinned fan that would swing on by `swing`, if no face caught it.
-pub fn Rig.flicked(self, swing: Ticks) -> Rig {
-  // However hard the flick, the fan never sails past a face, and one that it reaches catches it.
-  claim if @hinge is :pinned(from) {
+// Lets go of a pinned fan that would swing on by `swing`, if no face caught it. The hand has
+// already brought it from `origin`, where the flick began.
+pub fn Rig.flicked(self, origin: Ticks, swing: Ticks) -> Rig {
+  // However long or hard the flick, the fan never ends up beyond a face that lay ahead of it.
+  claim if @hinge is :pinned(released) {
     result.hinge is :pinned(to) and every expression: Expression {
       face = 100 * @secret.alignment(expression).turn
-      not (min(from, to) < face < max(from, to))
-        and if min(from, from + swing) <= face <= max(from, from + swing) {
-          result.showing() is not none
-        }
+      (swing <= 0 or not (min(origin, released) < face < to))
+        and (swing >= 0 or not (to < face < max(origin, released)))
+    }
+  }
+
+  // A face that it reaches catches it, whether the hand or the swing took it there.
+  claim if @hinge is :pinned(released) {
+    every expression: Expression {
+      face = 100 * @secret.alignment(expression).turn
+      is_reached = min(released, released + swing) <= face <= max(released, released + swing)
+        or (swing > 0 and origin < face < released)
+        or (swing < 0 and released < face < origin)
+      if is_reached { result.showing() is not none }
+    }
+  }
+
+  // It doesn't fall back to the face that it set out from. One that's let go at rest stays where it
+  // is, or settles on a face that's very near.
+  claim if @hinge is :pinned(released) and result.hinge is :pinned(to) {
+    if swing == 0 {
+      to == released or (result.showing() is not none and (to - released).abs() <= released_reach)
+    } else if swing > 0 {
+      released <= origin + released_reach or origin < to
+    } else {
+      released >= origin - released_reach or to < origin
     }
   }
 

@@ -31,11 +31,11 @@ test "a face holds the fan, but a whole degree frees it" {
 }
 
 test "a flick stops at the first face on its way, or runs out" {
-  expect pinned_at(-16.0).flicked(3600).showing() == :first
-  expect pinned_at(-13.0).flicked(3600).showing() == :second
-  expect pinned_at(21.0).flicked(-3600).showing() == :second
-  expect pinned_at(-10.0).flicked(1000).turn() == 0.0
-  expect pinned_at(18.0).flicked(0).showing() == :second
+  expect pinned_at(-16.0).flicked(-1600, 3600).showing() == :first
+  expect pinned_at(-13.0).flicked(-1300, 3600).showing() == :second
+  expect pinned_at(21.0).flicked(2100, -3600).showing() == :second
+  expect pinned_at(-10.0).flicked(-1000, 1000).turn() == 0.0
+  expect pinned_at(18.0).flicked(1800, 0).showing() == :second
 }
 
 test "a centered pair lies at the recorded alignment" {

@@ -129,7 +129,8 @@ pub fn drag(event: PointerEvent) {
 
 pub fn let_go(event: PointerEvent) {
   held = grip_of(event) else return
-  move_to(@rig.flicked(if held.hold is :turn(_) { to_ticks(swing_after(event)) } else { 0 }))
+  swing = if held.hold is :turn(_) { to_ticks(swing_after(event)) } else { 0 }
+  move_to(@rig.flicked(to_ticks(held.start.turn()), swing))
 }
 
 pub fn lose_grip(event: PointerEvent) {
