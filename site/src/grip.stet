@@ -1,12 +1,18 @@
 // What a hand has taken hold of, and what moving it does.
 import ./fan { Layer, is_on_fan, outer_radius }
 import ./geometry { Point, point }
-import ./rig { Rig }
+import ./rig { Rig, Ticks, to_ticks }
 
 pub const medallion_radius = 108.0
 pub const knob = point(0.0, -outer_radius - 38.0)
 
 const knob_reach = 85.0
+
+// Only this many milliseconds at the end of a drag count as its flick.
+const flick_time = 300.0
+
+// A hand may draw back from a face by this many degrees, and still be flicking away from it.
+const wind_up = 10.0
 
 pub type Hold = slide(Layer) | turn(Layer)
 
@@ -33,13 +39,28 @@ pub fn hold_at(rig: Rig, at: Point, lifted: Layer? = none) -> Hold? {
 }
 
 // A drag is measured from where it began, so that a slow one can leave the pin or a face behind.
-pub data Grip { pointer: Int, hold: Hold, start: Rig, from: Point }
+pub data Grip { pointer: Int, hold: Hold, start: Rig, from: Point, trail: List<Step> = [] }
+
+// The fan was moved on from this turn at this time.
+pub data Step { turn: F64, time: F64 }
 
 pub fn Grip.moved_to(self, at: Point) -> Rig {
   match @hold {
     :slide(layer) => @start.slid(layer, at.minus(@from))
     :turn(layer) => @start.turned(layer, angle_swept(@start.pose(layer).rivet, @from, at))
   }
+}
+
+pub fn Grip.note(edit self, step: Step) {
+  @trail.retain(earlier => step.time - earlier.time <= flick_time)
+  @trail.push(step)
+}
+
+// Where a flick began, if it ends with this step.
+pub fn Grip.flick_origin(self, last: Step) -> Ticks {
+  first = @trail.first_where(step => last.time - step.time <= flick_time) else last
+  is_wind_up = @start.showing() is not none and (first.turn - @start.turn()).abs() <= wind_up
+  to_ticks(if is_wind_up { @start.turn() } else { first.turn })
 }
 
 // The shorter way round, from -180 to 180.

@@ -18,4 +18,22 @@ test "a pinned fan is turned from anywhere but its pin" {
   expect hold_at(apart.pinned(), apart.pivot()) == :slide(:front)
 }
 
+// The fan is at each of these turns for 200 ms, and is let go as it reaches the last.
+fn origin_of(start: Rig, turns: [F64]) -> F64 {
+  var grip = Grip { pointer: 1, hold: :turn(:front), start, from: Point {} }
+  steps = List.filled_by(turns.size, i => Step { turn: turns[i], time: 200.0 * F64(i) })
+  for step in steps[..steps.size - 1] { grip.note(step) }
+  F64(grip.flick_origin(steps[steps.size - 1])) / 100.0
+}
+
+test "a flick begins where the fan lately was, or at the face that the hand drew back from" {
+  expect origin_of(apart.pinned(), [-34.0]) == -34.0
+  expect origin_of(apart.pinned(), [-34.0, -30.0, -25.0, 5.0]) == -25.0
+
+  on_face = apart.aligned(:second)
+  face = on_face.turn()
+  expect origin_of(on_face, [face, face + 9.0, 0.0]) == face
+  expect origin_of(on_face, [face, face - 11.0, 36.0]) == face - 11.0
+}
+
 expect angle_swept(Point {}, point(1.0, 1.0), point(-1.0, 1.0)).is_near(90.0, 1e-9)

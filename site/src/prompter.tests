@@ -108,6 +108,18 @@ test "a face that a slow drag has left behind doesn't catch the flick that ends 
   expect readings(tab)[0] == "Tragedy"
 }
 
+test "a hand that draws back first still flicks from one face to the other" {
+  set_time_limit(120s)
+  tab = open_pinned()
+  tab.click("Find a face for me")
+  settle()
+  take_hold(tab, 800.0, 390.0)
+  tab.point_at(screen(), 750.0, 390.0)
+  wait(1s)
+  flick(tab, 750.0, 1000.0, 390.0)
+  expect readings(tab)[0] == "Tragedy"
+}
+
 test "a second finger is ignored, and an interrupted touch lets go" {
   set_time_limit(120s)
   tab = open_pinned()

@@ -157,7 +157,9 @@ pub fn Rig.flicked(self, origin: Ticks, swing: Ticks) -> Rig {
   end = (start + swing).clamp(-most_ticks, most_ticks)
   in_order: [Expression; 2] = if swing < 0 { [:second, :first] } else { [:first, :second] }
   for expression in in_order {
-    if min(start, end) <= @ticks_of(expression) <= max(start, end) { return @aligned(expression) }
+    face = @ticks_of(expression)
+    was_passed = (swing > 0 and origin < face < start) or (swing < 0 and start < face < origin)
+    if was_passed or min(start, end) <= face <= max(start, end) { return @aligned(expression) }
   }
 
   @pinned_near(end, released_reach)

@@ -38,6 +38,14 @@ test "a flick stops at the first face on its way, or runs out" {
   expect pinned_at(18.0).flicked(1800, 0).showing() == :second
 }
 
+test "a flick comes back to the first face that the hand passed, but not to the one it left" {
+  expect pinned_at(30.0).flicked(-1500, 500).showing() == :second
+  expect pinned_at(30.0).flicked(-3000, 500).showing() == :first
+  expect pinned_at(-30.0).flicked(2000, -500).showing() == :first
+  expect pinned_at(-5.0).flicked(-1500, 500).turn() == 0.0
+  expect pinned_at(30.0).flicked(-1500, 0).turn() == 30.0
+}
+
 test "a centered pair lies at the recorded alignment" {
   rig = apart.aligned(:second).centered()
   expect rig.pose(:back) == Pose { rivet: point(940.0, 1050.0), tilt: 0.0 }
