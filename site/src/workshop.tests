@@ -1,4 +1,4 @@
-import test_tabs { in_row }
+import test_tabs { in_row, open_blank_tab }
 import ./making { color_on_pad, draw_line, open_empty_workshop, open_workshop, pad, point_on_pad }
 
 with test_tabs
@@ -26,6 +26,18 @@ test "a stroke is one step to undo, and the drawing outlasts a reload" {
   tab.reload()
   tab.click("Make your own")
   expect color_on_pad(tab, "first", 50.0, 90.0) == "ink"
+}
+
+// Of a browser's areas, only :unsent is sure to be on the disk when it's killed.
+test "the drawing outlasts a browser that is killed" {
+  set_time_limit(120s)
+  tab = open_empty_workshop()
+  draw_line(tab, "first", (50.0, 40.0), (50.0, 100.0))
+  restarted = open_blank_tab(browser: "restarted")
+  for key in tab.stored_keys(:unsent) { restarted.store(:unsent, key, tab.stored(:unsent, key)) }
+  restarted.visit("/")
+  restarted.click("Make your own")
+  expect color_on_pad(restarted, "first", 50.0, 45.0) == "ink"
 }
 
 test "a stroke that is interrupted leaves no mark" {
