@@ -19,9 +19,12 @@ pub var brush = Brush {}
 var stroke: Stroke? = none
 var history = undo.History<Text>.new(max_steps: 200)
 
-live saved = storage.slot("design", "", on.outside_change: forget_history())
+// Only this area outlasts a crash. Earlier versions of the page saved in the usual one.
+live saved = storage.slot("design", "", area: :unsent, on.outside_change: forget_history())
+live saved_earlier = storage.slot("design", "")
+live saved_code = @saved.found else @saved_earlier.value
 
-pub live design = from_code(@saved.value) else sample_design()
+pub live design = from_code(@saved_code) else sample_design()
 pub live can_undo = @history.can_undo()
 pub live can_redo = @history.can_redo()
 
@@ -51,20 +54,20 @@ pub fn set_face(expression: Expression, face: Face) {
 pub fn set_design(next: Design) {
   @stroke = none
   if next == @design { return }
-  @history.record(@saved.value)
+  @history.record(@saved_code)
   @saved.set(to_code(next))
 }
 
 // In the middle of a stroke, this takes back just that stroke.
 pub fn step_back() {
   if @stroke.take() is not none { return }
-  var code = copy @saved.value
+  var code = copy @saved_code
   if @history.undo(edit code) { @saved.set(code) }
 }
 
 pub fn step_forward() {
   @stroke = none
-  var code = copy @saved.value
+  var code = copy @saved_code
   if @history.redo(edit code) { @saved.set(code) }
 }
 

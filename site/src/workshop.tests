@@ -1,4 +1,7 @@
-import test_tabs { in_row, open_blank_tab }
+import test_tabs { in_row, open_blank_tab, open_tab }
+import ./code { to_code }
+import ./design { Design }
+import ./face { Face }
 import ./making { color_on_pad, draw_line, open_empty_workshop, open_workshop, pad, point_on_pad }
 
 with test_tabs
@@ -33,11 +36,27 @@ test "the drawing outlasts a browser that is killed" {
   set_time_limit(120s)
   tab = open_empty_workshop()
   draw_line(tab, "first", (50.0, 40.0), (50.0, 100.0))
-  restarted = open_blank_tab(browser: "restarted")
+  restarted = open_tab("/", browser: "restarted")
   for key in tab.stored_keys(:unsent) { restarted.store(:unsent, key, tab.stored(:unsent, key)) }
-  restarted.visit("/")
+  restarted.reload()
   restarted.click("Make your own")
   expect color_on_pad(restarted, "first", 50.0, 45.0) == "ink"
+}
+
+test "a drawing that an earlier version saved can be carried on" {
+  set_time_limit(120s)
+  earlier = Design { first: Face.inked_where((x, _) => x < 85), second: Face.blank(), seed: 1 }
+  tab = open_blank_tab()
+  tab.store(:local, "design", "\"{to_code(earlier)}\"")
+  tab.visit("/")
+  tab.click("Make your own")
+  tab.click(in_row("The first face", "Invert"))
+  tab.click("Undo")
+  expect [50.0, 120.0].map(x => color_on_pad(tab, "first", x, 45.0)) == ["ink", "paper"]
+  tab.click("Redo")
+  tab.reload()
+  tab.click("Make your own")
+  expect [50.0, 120.0].map(x => color_on_pad(tab, "first", x, 45.0)) == ["paper", "ink"]
 }
 
 test "a stroke that is interrupted leaves no mark" {
