@@ -1,4 +1,4 @@
-import test_tabs { in_row, open_blank_tab, open_tab }
+import test_tabs { css, in_row, open_blank_tab, open_tab }
 import ./code { to_code }
 import ./design { Design }
 import ./face { Face }
@@ -57,6 +57,18 @@ test "a drawing that an earlier version saved can be carried on" {
   tab.reload()
   tab.click("Make your own")
   expect [50.0, 120.0].map(x => color_on_pad(tab, "first", x, 45.0)) == ["paper", "ink"]
+}
+
+test "a saved drawing that can't be read is put aside, and the maker is told" {
+  set_time_limit(120s)
+  (tab, saved) = (open_workshop(), `"2.8.55.from.tomorrow"`)
+  tab.store(:unsent, "design", saved)
+  tab.reload()
+  tab.click("Make your own")
+  is_told = tab.count(css(".alert"), showing: "couldn't be read") == 1
+  tab.click(in_row("The first face", "Clear"))
+  expect tab.stored(:unsent, "design.unread") == saved
+  expect is_told and tab.count(css(".alert")) == 0
 }
 
 test "a stroke that is interrupted leaves no mark" {
