@@ -15,16 +15,23 @@ pub data Brush { is_ink: Bool = true, width: Int = 10, is_mirrored: Bool = true 
 // A stroke is drawn on a copy of its face, and joins the design as one step when it ends.
 type Stroke { pointer: Int, expression: Expression, face: Face, last: Point }
 
+// It's empty until the sample is changed. Storage puts aside any other text, where it would otherwise
+// be saved over.
+type SavedCode = Text where it.is_empty() or from_code(it) is not none
+
 pub var brush = Brush {}
 var stroke: Stroke? = none
 var history = undo.History<Text>.new(max_steps: 200)
 
 // Only this area outlasts a crash. Earlier versions of the page saved in the usual one.
-live saved = storage.slot("design", "", area: :unsent, on.outside_change: forget_history())
-live saved_earlier = storage.slot("design", "")
+live saved = storage.slot<SavedCode>("design", "", area: :unsent, on.outside_change: forget_history())
+live saved_earlier = storage.slot<SavedCode>("design", "")
 live saved_code = @saved.found else @saved_earlier.value
 
 pub live design = from_code(@saved_code) else sample_design()
+pub live is_unreadable =
+  @saved.is_unreadable or (@saved.found is none and @saved_earlier.is_unreadable)
+
 pub live can_undo = @history.can_undo()
 pub live can_redo = @history.can_redo()
 
@@ -55,20 +62,25 @@ pub fn set_design(next: Design) {
   @stroke = none
   if next == @design { return }
   @history.record(@saved_code)
-  @saved.set(to_code(next))
+  save(to_code(next))
+}
+
+fn save(code: Str) {
+  // allow(slow-guard): reading a code back takes little time, and nothing unreadable gets saved.
+  @saved.set(code)
 }
 
 // In the middle of a stroke, this takes back just that stroke.
 pub fn step_back() {
   if @stroke.take() is not none { return }
   var code = copy @saved_code
-  if @history.undo(edit code) { @saved.set(code) }
+  if @history.undo(edit code) { save(code) }
 }
 
 pub fn step_forward() {
   @stroke = none
   var code = copy @saved_code
-  if @history.redo(edit code) { @saved.set(code) }
+  if @history.redo(edit code) { save(code) }
 }
 
 fn forget_history() {

@@ -28,6 +28,11 @@ pub view Workshop(on.play) {
     <p class="lead">
       "Draw two faces, and the stripes will bend to hide them both. Bold, simple shapes work best."
     </p>
+    if draft.is_unreadable {
+      <p class="alert warning">
+        "Your last drawing couldn't be read. This browser will keep a copy of it if you draw another."
+      </p>
+    }
     <Toolbox/>
     <div class="easels" class.weaving={@is_weaving}>
       for expression in Expression.all { <Easel expression={expression} films={@films}/> }
