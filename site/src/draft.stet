@@ -15,8 +15,8 @@ pub data Brush { is_ink: Bool = true, width: Int = 10, is_mirrored: Bool = true 
 // A stroke is drawn on a copy of its face, and joins the design as one step when it ends.
 type Stroke { pointer: Int, expression: Expression, face: Face, last: Point }
 
-// It's empty until the sample is changed. Storage puts aside any other text, where it would otherwise
-// be saved over.
+// It's empty until the sample is changed. Storage puts aside any other text, where it would
+// otherwise be saved over.
 type SavedCode = Text where it.is_empty() or from_code(it) is not none
 
 pub var brush = Brush {}
@@ -24,11 +24,14 @@ var stroke: Stroke? = none
 var history = undo.History<Text>.new(max_steps: 200)
 
 // Only this area outlasts a crash. Earlier versions of the page saved in the usual one.
-live saved = storage.slot<SavedCode>("design", "", area: :unsent, on.outside_change: forget_history())
+live saved =
+  storage.slot<SavedCode>("design", "", area: :unsent, on.outside_change: forget_history())
+
 live saved_earlier = storage.slot<SavedCode>("design", "")
 live saved_code = @saved.found else @saved_earlier.value
 
 pub live design = from_code(@saved_code) else sample_design()
+
 pub live is_unreadable =
   @saved.is_unreadable or (@saved.found is none and @saved_earlier.is_unreadable)
 

@@ -136,6 +136,16 @@ test "a second finger is ignored, and an interrupted touch lets go" {
   expect readings(tab)[0] == "Tragedy"
 }
 
+test "a drag whose end is never heard lets go of the fan" {
+  set_time_limit(120s)
+  tab = open_pinned()
+  take_hold(tab, 1000.0, 390.0)
+  tab.point_at(screen(), 1214.0, 390.0)
+  tab.fire_event(screen(), "lostpointercapture")
+  tab.point_at(screen(), 1400.0, 390.0)
+  expect readings(tab)[2] == "17° left"
+}
+
 test "starting over in the middle of a drag ends the drag" {
   set_time_limit(120s)
   tab = open_pinned()

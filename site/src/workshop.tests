@@ -88,6 +88,21 @@ test "a stroke that is interrupted leaves no mark" {
   expect color_on_pad(tab, "first", 85.0, 50.0) == "paper"
 }
 
+// A menu or another window can take the button's release, and the pad then only loses the pointer.
+test "a stroke whose end is never heard is kept, and goes no further" {
+  set_time_limit(120s)
+  tab = open_empty_workshop()
+  point_on_pad(tab, "first", 50.0, 40.0)
+  tab.pointer_down()
+  point_on_pad(tab, "first", 50.0, 60.0)
+  tab.fire_event(pad("first"), "lostpointercapture")
+  point_on_pad(tab, "first", 50.0, 100.0)
+  expect [50.0, 90.0].map(y => color_on_pad(tab, "first", 50.0, y)) == ["ink", "paper"]
+  tab.pointer_up()
+  draw_line(tab, "first", (85.0, 130.0), (85.0, 130.0))
+  expect color_on_pad(tab, "first", 50.0, 50.0) == "ink"
+}
+
 test "a mask is carved with the eraser, and can be inverted" {
   set_time_limit(120s)
   tab = open_workshop()
