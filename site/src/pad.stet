@@ -33,6 +33,7 @@ pub view Pad(expression: Expression) {
       on.pointermove={draft.extend_stroke(expression, event)}
       on.pointerup={draft.end_stroke(event)}
       on.pointercancel={draft.cancel_stroke(event)}
+      on.lostpointercapture={draft.end_stroke(event)}
     ></canvas>
     <Rings fine={@fine}/>
   </div>

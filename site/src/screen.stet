@@ -43,6 +43,7 @@ view Frames() {
     on.pointermove={stage.drag(event)}
     on.pointerup={stage.let_go(event)}
     on.pointercancel={stage.lose_grip(event)}
+    on.lostpointercapture={if event.target_is_self { stage.lose_grip(event) }}
   >
     for layer in Layer.all {
       if layer == stage.lifted { continue }
