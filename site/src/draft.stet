@@ -12,6 +12,11 @@ import ./secret { Expression }
 // The width is in cells.
 pub data Brush { is_ink: Bool = true, width: Int = 10, is_mirrored: Bool = true }
 
+fn Brush.paint(self, edit face: Face, from: Point, to: Point) {
+  face.stroke(from, to, F64(@width), @is_ink)
+  if @is_mirrored { face.stroke(mirrored(from), mirrored(to), F64(@width), @is_ink) }
+}
+
 // A stroke is drawn on a copy of its face, and joins the design as one step when it ends.
 type Stroke { pointer: Int, expression: Expression, face: Face, last: Point }
 
@@ -91,6 +96,13 @@ fn forget_history() {
   @history.clear()
 }
 
+// A whole stroke at once, as the keys make it.
+pub fn draw_line(expression: Expression, from: Point, to: Point) {
+  var face = face_on_pad(expression)
+  @brush.paint(edit face, from, to)
+  set_face(expression, face)
+}
+
 pub fn begin_stroke(expression: Expression, event: PointerEvent) {
   if event.button != 0 or (@stroke is some(stroke) and stroke.pointer != event.id) { return }
   @stroke = Stroke {
@@ -107,11 +119,7 @@ pub fn extend_stroke(expression: Expression, event: PointerEvent) {
   (tool, to) = (@brush, on_pad(event))
   if @stroke?.pointer != event.id or @stroke?.expression != expression { return }
   if edit @stroke is some(stroke) {
-    stroke.face.stroke(stroke.last, to, F64(tool.width), tool.is_ink)
-    if tool.is_mirrored {
-      stroke.face.stroke(mirrored(stroke.last), mirrored(to), F64(tool.width), tool.is_ink)
-    }
-
+    tool.paint(edit stroke.face, stroke.last, to)
     stroke.last = to
   }
 }

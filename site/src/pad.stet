@@ -3,6 +3,7 @@ import browser
 import ./draft
 import ./face { Face, cells_across }
 import ./geometry { Point, point }
+import ./pad_keys { PadKeys }
 import ./secret { Expression }
 
 const ink_color: [u8; 4] = [24, 14, 14, 255]
@@ -36,6 +37,7 @@ pub view Pad(expression: Expression) {
       on.lostpointercapture={draft.end_stroke(event)}
     ></canvas>
     <Rings fine={@fine}/>
+    <PadKeys expression={expression}/>
   </div>
 }
 

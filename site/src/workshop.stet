@@ -6,6 +6,7 @@ import ./face { Face }
 import ./finishing { Finishing }
 import ./masks { blank_mask }
 import ./pad { Pad }
+import ./pad_keys { PadKeysHelp }
 import ./proofing { Preview, Verdict }
 import ./secret { Expression }
 import ./toolbox { Toolbox }
@@ -38,6 +39,7 @@ pub view Workshop(on.play) {
       for expression in Expression.all { <Easel expression={expression} films={@films}/> }
     </div>
     <Finishing on.play={on.play()}/>
+    <PadKeysHelp/>
   </div>
 }
 
