@@ -106,6 +106,18 @@ fn ink_on_ray(film: Film, angle: F64, from: Int) -> Int {
   dots.count(at => film.is_dark(at.x.floor().to_int_clamped(), at.y.floor().to_int_clamped()))
 }
 
+// The claims would hold for stripes of any width, and the warning takes the spacing on trust.
+test "the stripes are as far apart as the maker chose" {
+  set_time_limit(120s)
+  spacing = each(6, 8, 10, 12, 14, 16)
+  (back, front) = checkered(spacing, 7).fans()
+  for pattern in [back.pattern, front.pattern] {
+    rays = pattern.spokes.map(spoke => spoke.edges.count(microns => 29_000 <= microns < 97_000))
+    edges_on_pad = F64(rays.sum()) / F64(rays.size)
+    expect (2.0 * 680.0 / edges_on_pad).is_near(F64(spacing), 0.2)
+  }
+}
+
 // A link or a saved drawing holds only a design, and a fan that was printed from it earlier has to
 // suit one that is printed today.
 test "a design always makes the very same pair" {
