@@ -11,7 +11,7 @@ const knob_reach = 85.0
 // Only this many milliseconds at the end of a drag count as its flick.
 const flick_time = 300.0
 
-// A hand may draw back from a face by this many degrees, and still be flicking away from it.
+// A hand may draw back from a face by this many degrees, before it flicks toward the other.
 const wind_up = 10.0
 
 pub type Hold = slide(Layer) | turn(Layer)
@@ -59,8 +59,13 @@ pub fn Grip.note(edit self, step: Step) {
 // Where a flick began, if it ends with this step.
 pub fn Grip.flick_origin(self, last: Step) -> Ticks {
   first = @trail.first_where(step => last.time - step.time <= flick_time) else last
-  is_wind_up = @start.showing() is not none and (first.turn - @start.turn()).abs() <= wind_up
-  to_ticks(if is_wind_up { @start.turn() } else { first.turn })
+  drawn_back = match @start.showing() {
+    some(:first) => @start.turn() - first.turn
+    some(:second) => first.turn - @start.turn()
+    none => return to_ticks(first.turn)
+  }
+
+  to_ticks(if 0.0 <= drawn_back <= wind_up { @start.turn() } else { first.turn })
 }
 
 // The shorter way round, from -180 to 180.

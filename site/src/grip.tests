@@ -1,6 +1,6 @@
 import ./geometry { Point, point }
 import ./rig { Rig }
-import ./secret { Secret }
+import ./secret { Expression, Secret }
 
 const apart = Rig.apart(Secret.from_seed(1))
 
@@ -30,10 +30,13 @@ test "a flick begins where the fan lately was, or at the face that the hand drew
   expect origin_of(apart.pinned(), [-34.0]) == -34.0
   expect origin_of(apart.pinned(), [-34.0, -30.0, -25.0, 5.0]) == -25.0
 
-  on_face = apart.aligned(:second)
+  (expression, outward) = each((Expression.first, -1.0), (Expression.second, 1.0))
+  on_face = apart.aligned(expression)
   face = on_face.turn()
-  expect origin_of(on_face, [face, face + 9.0, 0.0]) == face
-  expect origin_of(on_face, [face, face - 11.0, 36.0]) == face - 11.0
+  expect origin_of(on_face, [face, face + 9.0 * outward, 0.0]) == face
+  for away in [11.0 * outward, -11.0 * outward, -5.0 * outward] {
+    expect origin_of(on_face, [face, face + away, 0.0]) == face + away
+  }
 }
 
 expect angle_swept(Point {}, point(1.0, 1.0), point(-1.0, 1.0)).is_near(90.0, 1e-9)
