@@ -14,7 +14,9 @@ pub data Brush { is_ink: Bool = true, width: Int = 10, is_mirrored: Bool = true 
 
 fn Brush.paint(self, edit face: Face, from: Point, to: Point) {
   face.stroke(from, to, F64(@width), @is_ink)
-  if @is_mirrored { face.stroke(mirrored(from), mirrored(to), F64(@width), @is_ink) }
+  if @is_mirrored {
+    face.stroke(mirrored(from), mirrored(to), F64(@width), @is_ink)
+  }
 }
 
 // A stroke is drawn on a copy of its face, and joins the design as one step when it ends.
