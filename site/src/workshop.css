@@ -15,4 +15,7 @@ figcaption { margin-top: 0.6rem; color: var(--muted-foreground); text-align: cen
 
 @media (width < 32rem) {
   .easel { grid-template-columns: 1fr }
+
+  /* Each title gets its own line, or the buttons would wrap under the longer one only. */
+  .easel h2 { width: 100% }
 }
