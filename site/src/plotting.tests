@@ -5,12 +5,19 @@ import ./geometry { Point, Pose, point, polar }
 
 pub data Line { from: Point, to: Point, is_dashed: Bool }
 pub data Label { at: Point, text: Text }
+
+// The ink between two circles. A disc's inner radius is 0.
+pub data Ring { middle: Point, inner: F64, outer: F64 }
+
+pub fn Ring.has(self, at: Point) -> Bool { @inner <= at.distance_to(@middle) <= @outer }
+
 data Fill { shape: Area, clip: Area? }
 
 pub type Printout {
   pub size: Point = Point {},
   pub lines: List<Line> = [],
   pub labels: List<Label> = [],
+  pub rings: List<Ring> = [],
   fills: List<Fill> = [],
 }
 
@@ -30,7 +37,7 @@ type Context {
 fn Context.on_page(self, at: Point) -> Point { @pose.to_stage(at.times(@scale)) }
 
 const known_attributes = "xmlns id class role aria-label width height viewbox font-family "
-  + "font-size transform clip-path d stroke stroke-width stroke-dasharray x y"
+  + "font-size transform clip-path d stroke stroke-width stroke-dasharray x y r fill"
 
 pub fn printed(svg: Str) -> Printout {
   var page = Printout {}, open: List<Context> = [Context {}], clips = Map<Text, Text>()
@@ -87,19 +94,38 @@ fn draw(edit page: Printout, edit context: Context, edit clips: Map<Text, Text>,
     } else {
       draw_path(edit page, context, tag)
     }
+    "circle" => page.rings.push(ring_of(context, tag))
     else => expect tag.name == "g"
   }
 }
 
+fn ring_of(context: Context, tag: html.Tag) -> Ring {
+  (middle, radius) = (context.on_page(Point {}), number(needed(tag, "r")) * context.scale)
+  expect context.clip is none
+  width = stroke_width(context, tag) else return Ring { middle, inner: 0.0, outer: radius }
+  expect tag.get("fill") == "none"
+  Ring { middle, inner: radius - width / 2.0, outer: radius + width / 2.0 }
+}
+
+// This is none for a shape that is filled instead.
+fn stroke_width(context: Context, tag: html.Tag) -> F64? {
+  if tag.get("stroke") is none {
+    expect tag.get("fill") is none
+    return none
+  }
+
+  expect tag.get("stroke") == "black" and context.clip is none
+  number(needed(tag, "stroke-width")) * context.scale
+}
+
 fn draw_path(edit page: Printout, context: Context, tag: html.Tag) {
   outlines = traced(needed(tag, "d"), context)
-  if tag.get("stroke") is none {
+  width = stroke_width(context, tag) else {
     page.fills.push(Fill { shape: Area(outlines), clip: context.clip })
     return
   }
 
-  expect tag.get("stroke") == "black" and context.clip is none
-  expect 0.1 <= number(needed(tag, "stroke-width")) * context.scale <= 0.5
+  expect 0.1 <= width <= 0.5
   for outline in outlines {
     [from, to] = outline else panic("can't print a bent line")
     page.lines.push(Line { from, to, is_dashed: tag.get("stroke-dasharray") is not none })

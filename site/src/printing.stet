@@ -57,8 +57,9 @@ view Advice(design: Design) {
     <li>"Print the sheet on clear film, A4 or Letter, at the printer's best quality."</li>
     <li>"Cut along the dashed line."</li>
     <li>
-      "Lay the front fan on the back one, both face up, and push a pin through the two crosses."
+      "Lay the front fan on the back one, both face up. Slide them until the target goes dark."
     </li>
+    <li>"Tape them together, pierce both at once at the target's spot, and take the tape off."</li>
     <li>
       "Hold them to the light. Turn the line on the front fan's rim to mark 1, and then to mark 2."
     </li>

@@ -22,13 +22,13 @@ test "the sheet downloads, and prints alone at its true size" {
   pivot = sample_design().secret().pivot
   to_pivot = "translate({pivot.x} {pivot.y})"
   expect tab.attribute(css("#back .stripes"), "transform") == "{to_pivot} scale(0.1)"
-  expect tab.attribute(css("#back .cross"), "transform") == to_pivot
+  expect tab.attribute(css("#back .target"), "transform") == "{to_pivot} scale(0.01)"
   expect tab.attribute(css(".rim-mark", text: "1"), "transform") == "{to_pivot} rotate(-15)"
   expect tab.attribute(css(".rim-mark", text: "2"), "transform") == "{to_pivot} rotate(19)"
 
   tab.set_printing(true)
   box = tab.bounding_box(css("#sheet"))
-  expect [box.width, box.height].map(pixels => (pixels * 25.4 / 96.0).round()) == [190.0, 245.0]
+  expect [box.width, box.height].map(pixels => (pixels * 25.4 / 96.0).round()) == [190.0, 250.0]
   expect not tab.is_visible("Download SVG") and not tab.is_visible(css("h1"))
 }
 

@@ -1,16 +1,18 @@
 // The sheet to print on clear film: both fans at their true size, with no background. It fits on
 // A4 and on Letter. One sheet has both, so that a printer's scaling affects them alike.
-import ./geometry { Point }
+import ./fan { Layer }
+import ./geometry { Point, microns_per_dot }
 import ./outlines { Outlines, leaf_outline }
 import ./secret { Secret }
+import ./target { rings_of, spot_radius }
 import ./wording { describe_turn }
 
 pub view Sheet(outlines: Outlines, secret: Secret) {
   <svg
     id="sheet"
     width="190mm"
-    height="245mm"
-    viewBox="0 0 1900 2450"
+    height="250mm"
+    viewBox="0 0 1900 2500"
     font-family="sans-serif"
     font-size="30"
     role="img"
@@ -19,16 +21,18 @@ pub view Sheet(outlines: Outlines, secret: Secret) {
     <clipPath id="leaf"><path d={leaf_outline()}/></clipPath>
     <g id="front" transform="translate(950 1130)">
       <Leaf stripes={outlines.front} pivot={Point {}}/>
+      <Target layer={:front} pivot={Point {}}/>
       <RimMark pivot={Point {}} turn={0} label=""/>
     </g>
     <text x="40" y="1140">"Front fan"</text>
     <path d="M 0 1230 H 1900" stroke="black" stroke-width="2" stroke-dasharray="12"/>
     <g id="back" transform="translate(950 2370)">
       <Leaf stripes={outlines.back} pivot={secret.pivot}/>
+      <Target layer={:back} pivot={secret.pivot}/>
       <RimMark pivot={secret.pivot} turn={secret.first_turn} label="1"/>
       <RimMark pivot={secret.pivot} turn={secret.second_turn} label="2"/>
     </g>
-    <text x="40" y="2400">"Back fan. Pin the two crosses together."</text>
+    <text x="40" y="2400">"Back fan"</text>
     <text x="1560" y="2360">"Face 1: {describe_turn(F64(secret.first_turn))}"</text>
     <text x="1560" y="2400">"Face 2: {describe_turn(F64(secret.second_turn))}"</text>
   </svg>
@@ -38,13 +42,20 @@ view Leaf(stripes: Str, pivot: Point) {
   <g clip-path="url(#leaf)">
     <path class="stripes" transform="translate({pivot.x} {pivot.y}) scale(0.1)" d={stripes}/>
   </g>
-  <path
-    class="cross"
-    transform="translate({pivot.x} {pivot.y})"
-    d="M -30 0 H 30 M 0 -30 V 30"
-    stroke="black"
-    stroke-width="2"
-  />
+}
+
+view Target(layer: Layer, pivot: Point) {
+  <g class="target" transform="translate({pivot.x} {pivot.y}) scale({1.0 / F64(microns_per_dot)})">
+    <circle r={spot_radius}/>
+    for ring in rings_of(layer) key ring.inner {
+      <circle
+        r={(ring.inner + ring.outer) / 2}
+        fill="none"
+        stroke="black"
+        stroke-width={ring.outer - ring.inner}
+      />
+    }
+  </g>
 }
 
 view RimMark(pivot: Point, turn: Int, label: Str) {
