@@ -3,41 +3,81 @@
 import html
 import ./geometry { Point, Pose, point, polar }
 
-pub data Line { from: Point, to: Point, is_dashed: Bool }
-pub data Label { at: Point, text: Text }
+// No line's ink reaches further than this from its middle.
+pub const half_line = 0.15
+
+pub data Line { from: Point, to: Point }
+
+pub fn Line.middle(self) -> Point { @from.toward(@to, 0.5) }
+
+pub fn Line.distance_to(self, at: Point) -> F64 {
+  (along, offset) = (@to.minus(@from), at.minus(@from))
+  share = (offset.x * along.x + offset.y * along.y) / (along.x * along.x + along.y * along.y)
+  at.distance_to(@from.toward(@to, share.clamp(0.0, 1.0)))
+}
+
+pub data Outline { corners: List<Point> }
+
+fn Outline.side(self, i: Int) -> Line {
+  Line { from: @corners[i], to: @corners[(i + 1) % @corners.size] }
+}
+
+pub fn Outline.has(self, at: Point) -> Bool {
+  var windings = 0
+  for i in 0..@corners.size { windings += winding(@side(i), at) }
+  windings != 0
+}
+
+pub fn Outline.distance_to(self, at: Point) -> F64 {
+  distances = List.filled_by(@corners.size, i => @side(i).distance_to(at))
+  distances.min() else panic("an outline has sides")
+}
+
+// The box is roomy enough for any usual font.
+pub data Label { at: Point, text: Text, box: Outline }
 
 // The ink between two circles. A disc's inner radius is 0.
 pub data Ring { middle: Point, inner: F64, outer: F64 }
 
 pub fn Ring.has(self, at: Point) -> Bool { @inner <= at.distance_to(@middle) <= @outer }
 
-data Fill { shape: Area, clip: Area? }
+data Fill { shape: Area, clip: Area }
 
 pub type Printout {
   pub size: Point = Point {},
   pub lines: List<Line> = [],
+  pub loops: List<Outline> = [],
+  pub clips: List<Outline> = [],
   pub labels: List<Label> = [],
   pub rings: List<Ring> = [],
   fills: List<Fill> = [],
 }
 
 pub fn Printout.is_filled(self, at: Point) -> Bool {
-  @fills.any(fill => (fill.clip is not some(clip) or clip.has(at)) and fill.shape.has(at))
+  @fills.any(fill => fill.clip.has(at) and fill.shape.has(at))
 }
 
 // What an element hands down to those inside it.
 type Context {
   pose: Pose = Pose { rivet: Point {} },
   scale: F64 = 1.0,
-  clip: Area? = none,
+  font_size: F64 = 0.0,
+  clip: Outline? = none,
   clip_being_defined: Text? = none,
   text_at: Point? = none,
 }
 
 fn Context.on_page(self, at: Point) -> Point { @pose.to_stage(at.times(@scale)) }
 
+fn Context.label(self, at: Point, text: Str) -> Label {
+  width = 0.7 * F64(max(text.char_count(), 1))
+  in_ems = [point(0.0, -0.9), point(width, -0.9), point(width, 0.25), point(0.0, 0.25)]
+  corners = in_ems.map(corner => @on_page(at.plus(corner.times(@font_size))))
+  Label { at: @on_page(at), text, box: Outline { corners } }
+}
+
 const known_attributes = "xmlns id class role aria-label width height viewbox font-family "
-  + "font-size transform clip-path d stroke stroke-width stroke-dasharray x y r fill"
+  + "font-size transform clip-path d stroke stroke-width x y r fill"
 
 pub fn printed(svg: Str) -> Printout {
   var page = Printout {}, open: List<Context> = [Context {}], clips = Map<Text, Text>()
@@ -50,7 +90,7 @@ pub fn printed(svg: Str) -> Printout {
         if not tag.is_self_closing { open.push(context) }
       }
       :end(_) => _ = open.pop()
-      :text(text) => if context.text_at is some(at) { page.labels.push(Label { at, text }) }
+      :text(text) => if context.text_at is some(at) { page.labels.push(context.label(at, text)) }
       :comment(_) => continue
     }
   }
@@ -73,8 +113,11 @@ fn enter(edit context: Context, tag: html.Tag, clips: Map<Text, Text>) {
     }
   }
 
+  if tag.get("font-size") is some(size) { context.font_size = number(size) }
   if tag.get("clip-path") is some(address) {
-    context.clip = Area(traced(clips.get(address) else panic("there is no {address}"), context))
+    [corners] = traced(clips.get(address) else panic("there is no {address}"), context)
+      else panic("can't clip to several outlines")
+    context.clip = Outline { corners }
   }
 }
 
@@ -88,7 +131,7 @@ fn draw(edit page: Printout, edit context: Context, edit clips: Map<Text, Text>,
       expect page.size.y.is_near(height * context.scale, 0.001)
     }
     "clippath" => context.clip_being_defined = "url(#{needed(tag, "id")})"
-    "text" => context.text_at = context.on_page(point_of(needed(tag, "x"), needed(tag, "y")))
+    "text" => context.text_at = point_of(needed(tag, "x"), needed(tag, "y"))
     "path" => if context.clip_being_defined is some(address) {
       clips[address] = needed(tag, "d")
     } else {
@@ -121,14 +164,21 @@ fn stroke_width(context: Context, tag: html.Tag) -> F64? {
 fn draw_path(edit page: Printout, context: Context, tag: html.Tag) {
   outlines = traced(needed(tag, "d"), context)
   width = stroke_width(context, tag) else {
-    page.fills.push(Fill { shape: Area(outlines), clip: context.clip })
+    clip = context.clip else panic("can't print a fill that has no clip")
+    page.clips.push(clip)
+    page.fills.push(Fill { shape: Area(outlines), clip: Area([clip.corners]) })
     return
   }
 
-  expect 0.1 <= width <= 0.5
-  for outline in outlines {
-    [from, to] = outline else panic("can't print a bent line")
-    page.lines.push(Line { from, to, is_dashed: tag.get("stroke-dasharray") is not none })
+  expect 0.1 <= width <= 2.0 * half_line + 1e-9
+  for corners in outlines {
+    if needed(tag, "d").ends_with("Z") {
+      expect tag.get("fill") == "none"
+      page.loops.push(Outline { corners })
+    } else {
+      [from, to] = corners else panic("can't print a bent line")
+      page.lines.push(Line { from, to })
+    }
   }
 }
 
@@ -182,17 +232,17 @@ fn short_arc(from: Point, to: Point, radius: F64, way: F64) -> List<Point> {
 }
 
 // The sides of some outlines, sorted by the narrow columns of the page that they pass through.
-type Area { columns: Map<Int, List<(Point, Point)>> }
+type Area { columns: Map<Int, List<Line>> }
 
 fn column_of(x: F64) -> Int { (5.0 * x).floor().to_int_clamped() }
 
 fn Area.new(outlines: [List<Point>]) -> Area {
-  var columns = Map<Int, List<(Point, Point)>>()
+  var columns = Map<Int, List<Line>>()
   for corners in outlines {
     for i, from in corners {
       to = corners[(i + 1) % corners.size]
       for column in column_of(min(from.x, to.x))..=column_of(max(from.x, to.x)) {
-        columns.get_or_insert(column, []).push((from, to))
+        columns.get_or_insert(column, []).push(Line { from, to })
       }
     }
   }
@@ -203,13 +253,18 @@ fn Area.new(outlines: [List<Point>]) -> Area {
 // By SVG's usual rule, a point is inside if the outlines wind round it.
 fn Area.has(self, at: Point) -> Bool {
   var windings = 0
-  for (a, b) in @columns.get(column_of(at.x)) else return false {
-    if (a.x < at.x) != (b.x < at.x) and a.y + (b.y - a.y) * (at.x - a.x) / (b.x - a.x) < at.y {
-      windings += if a.x < b.x { 1 } else { -1 }
-    }
+  for side in @columns.get(column_of(at.x)) else return false { windings += winding(side, at) }
+  windings != 0
+}
+
+// Says whether a side passes above a point, and which way.
+fn winding(side: Line, at: Point) -> Int {
+  (a, b) = (side.from, side.to)
+  if (a.x < at.x) == (b.x < at.x) or a.y + (b.y - a.y) * (at.x - a.x) / (b.x - a.x) >= at.y {
+    return 0
   }
 
-  windings != 0
+  if a.x < b.x { 1 } else { -1 }
 }
 
 fn needed(tag: html.Tag, name: Str) -> Str { tag.get(name) else panic("{tag.name} has no {name}") }

@@ -5,11 +5,11 @@ ol { display: grid; gap: 0.6rem; margin: 0; padding-inline-start: 1.3rem }
 @media screen {
   .printing { width: min(54rem, 94vw); max-width: none }
   .layout { display: grid; grid-template-columns: repeat(auto-fit, minmax(min(100%, 18rem), 1fr)); gap: 1.75rem; align-items: center }
-  .sheet { aspect-ratio: 190 / 250; border-radius: 6px; background: white }
+  .sheet { aspect-ratio: 188 / 256; border-radius: 6px; background: white }
 }
 
 @media print {
   .printing { width: auto; max-width: none; margin: 0; padding: 0; border: 0; background: none; box-shadow: none }
   .advice { display: none }
-  .sheet { width: 190mm }
+  .sheet { width: 188mm }
 }

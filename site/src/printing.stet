@@ -55,7 +55,7 @@ view Advice(design: Design) {
   }
   <ol>
     <li>"Print the sheet on clear film, A4 or Letter, at the printer's best quality."</li>
-    <li>"Cut along the dashed line."</li>
+    <li>"Cut out each fan along the line that goes round it."</li>
     <li>
       "Lay the front fan on the back one, both face up. Slide them until the target goes dark."
     </li>

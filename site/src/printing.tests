@@ -1,9 +1,9 @@
 import test_tabs { css }
+import ./assembling { Kit }
 import ./looking { settle }
 import ./making { open_workshop }
 import ./masks { sample_design }
 import ./outlines { outlines_of }
-import ./sheet { expect_faces_on_sheet }
 
 with test_tabs
 
@@ -28,7 +28,7 @@ test "the sheet downloads, and prints alone at its true size" {
 
   tab.set_printing(true)
   box = tab.bounding_box(css("#sheet"))
-  expect [box.width, box.height].map(pixels => (pixels * 25.4 / 96.0).round()) == [190.0, 250.0]
+  expect [box.width, box.height].map(pixels => (pixels * 25.4 / 96.0).round()) == [188.0, 256.0]
   expect not tab.is_visible("Download SVG") and not tab.is_visible(css("h1"))
 }
 
@@ -38,7 +38,7 @@ test "the downloaded sheet shows both faces when it's laid by its own marks" {
   tab.click("Print on film")
   settle()
   tab.click("Download SVG")
-  expect_faces_on_sheet(tab.downloads()[0].text(), sample_design())
+  Kit([tab.downloads()[0].text()]).expect_faces(sample_design())
 }
 
 test "the maker is warned again before printing" {
