@@ -55,9 +55,10 @@ pub fn Piece.room_around(self, at: Point) -> F64 {
   distances.min() else panic("there is a cutting line")
 }
 
-pub data Kit { back: Piece, front: Piece }
+// `scale` is how many times larger than small the kit should be.
+pub data Kit { back: Piece, front: Piece, scale: F64 }
 
-pub fn Kit.new(svgs: [Text]) -> Kit {
+pub fn Kit.new(svgs: [Text], scale: F64) -> Kit {
   var pieces = List<Piece>()
   for svg in svgs {
     page = Frozen.of(printed(svg))
@@ -65,13 +66,13 @@ pub fn Kit.new(svgs: [Text]) -> Kit {
   }
 
   [front, back] = pieces.sorted_by(piece => piece.rim_marks.size) else panic("there are two fans")
-  Kit { back, front }
+  Kit { back, front, scale }
 }
 
 // How far the front fan turns to bring its line onto the mark with this label.
 pub fn Kit.turn_to_mark(self, label: Str) -> F64 {
   [written] = @back.labels.filter(it => it.text == label) else panic("one mark is {label}")
-  [mark] = @back.rim_marks.filter(it => it.middle().distance_to(written.at) < 3.0)
+  [mark] = @back.rim_marks.filter(it => it.middle().distance_to(written.at) < 3.0 * @scale)
     else panic("{label} is beside a mark")
   [line] = @front.rim_marks else panic("the front fan has one line")
   (to_mark, to_line) = (@back.pose().to_fan(mark.middle()), @front.pose().to_fan(line.middle()))
@@ -92,7 +93,7 @@ pub fn Kit.expect_faces(self, design: Design) {
     expect @back.page.labels.any(it => it.text == caption)
 
     tones = tones_of(design.face(expression), design.spacing, dots => {
-      (on_back, on_front) = @on_pages(dots.times(0.1), turn)
+      (on_back, on_front) = @on_pages(dots.times(0.1 * @scale), turn)
       @back.page.is_filled(on_back) or @front.page.is_filled(on_front)
     })
 

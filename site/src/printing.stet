@@ -4,11 +4,13 @@ import worker
 import widgets/dialog
 import ./design { Design }
 import ./detail { too_fine }
-import ./secret { Expression }
 import ./outlines { Outlines, outlines_of }
+import ./print_size { PrintSize }
+import ./secret { Expression }
 import ./sheet { Sheet }
 
 pub view PrintDialog(design: Design, on.close) {
+  var size = PrintSize.small
   var outlines: Outlines? = none
 
   task make_sheet {
@@ -21,17 +23,30 @@ pub view PrintDialog(design: Design, on.close) {
 
   <dialog.Dialog class="printing" aria-label="Print the fans" on.close={on.close()}>
     <div class="layout">
-      <div class="sheet">
-        if @outlines is some(outlines) { <Sheet outlines={outlines} secret={design.secret()}/> }
+      <div class="sheets">
+        for plate in @size.plates() {
+          <div class="sheet">
+            if @outlines is some(outlines) {
+              <Sheet plate={plate} outlines={outlines} secret={design.secret()}/>
+            }
+          </div>
+        }
       </div>
       <div class="stack advice">
         <h2>"Print the fans"</h2>
+        <div class="segmented" role="group" aria-label="Size">
+          for size in PrintSize.all {
+            <button aria-pressed={size == @size} on.click={@size = size}>{size.label}</button>
+          }
+        </div>
         <Advice design={design}/>
         <div class="row">
           <button class="primary" disabled={@outlines is none} on.click={Window.print()}>
             "Print"
           </button>
-          <button disabled={@outlines is none} on.click={download()}>"Download SVG"</button>
+          <button disabled={@outlines is none} on.click={download(@size)}>
+            if @size.plates().size == 1 { "Download SVG" } else { "Download SVGs" }
+          </button>
           <button class="ghost" on.click={on.close()}>"Close"</button>
         </div>
       </div>
@@ -39,10 +54,12 @@ pub view PrintDialog(design: Design, on.close) {
   </dialog.Dialog>
 }
 
-fn download() {
-  sheet = document.query_selector("#sheet") else return
-  svg = XMLSerializer().serialize_to_string(sheet)
-  Files.download(File([svg], "face-in-the-fans.svg", type: "image/svg+xml"))
+fn download(size: PrintSize) {
+  for plate in size.plates() {
+    sheet = document.query_selector("#sheet-{plate.name}") else panic("each sheet is shown")
+    svg = XMLSerializer().serialize_to_string(sheet)
+    Files.download(File([svg], plate.file_name, type: "image/svg+xml"))
+  }
 }
 
 view Advice(design: Design) {
@@ -54,7 +71,9 @@ view Advice(design: Design) {
     }
   }
   <ol>
-    <li>"Print the sheet on clear film, A4 or Letter, at the printer's best quality."</li>
+    <li>
+      "Print on clear film, A4 or Letter, at 100% and the best quality. Check that each rule is 50 mm."
+    </li>
     <li>"Cut out each fan along the line that goes round it."</li>
     <li>
       "Lay the front fan on the back one, both face up. Slide them until the target goes dark."
@@ -64,5 +83,5 @@ view Advice(design: Design) {
       "Hold them to the light. Turn the line on the front fan's rim to mark 1, and then to mark 2."
     </li>
   </ol>
-  <p class="muted">"Wider stripes are easier to line up by hand."</p>
+  <p class="muted">"Large fans and wider stripes are easier to line up by hand."</p>
 }

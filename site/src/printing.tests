@@ -1,4 +1,4 @@
-import test_tabs { css }
+import test_tabs { css, role }
 import ./assembling { Kit }
 import ./looking { settle }
 import ./making { open_workshop }
@@ -27,7 +27,7 @@ test "the sheet downloads, and prints alone at its true size" {
   expect tab.attribute(css(".rim-mark", text: "2"), "transform") == "{to_pivot} rotate(19)"
 
   tab.set_printing(true)
-  box = tab.bounding_box(css("#sheet"))
+  box = tab.bounding_box(css("#sheet-both"))
   expect [box.width, box.height].map(pixels => (pixels * 25.4 / 96.0).round()) == [188.0, 256.0]
   expect not tab.is_visible("Download SVG") and not tab.is_visible(css("h1"))
 }
@@ -38,7 +38,46 @@ test "the downloaded sheet shows both faces when it's laid by its own marks" {
   tab.click("Print on film")
   settle()
   tab.click("Download SVG")
-  Kit([tab.downloads()[0].text()]).expect_faces(sample_design())
+  Kit([tab.downloads()[0].text()], 1.0).expect_faces(sample_design())
+}
+
+test "large is two sheets, which download by name and show the same faces at the same angles" {
+  set_time_limit(120s)
+  tab = open_workshop()
+  tab.click("Print on film")
+  settle()
+  expect tab.attribute("Small", "aria-pressed") == "true" and tab.count(css(".sheet svg")) == 1
+  tab.click("Large")
+  expect ["front", "back"].all(name => tab.is_visible(role(:img, "The {name} fan's sheet")))
+  tab.click("Download SVGs")
+  files = tab.downloads()
+  expect files.map(file => file.name) == ["face-in-the-fans-front.svg", "face-in-the-fans-back.svg"]
+  expect files[0].text().contains(outlines_of(sample_design()).front)
+
+  kit = Kit(files.map(file => file.text()), 1.5)
+  expect ["1", "2"].map(mark => kit.turn_to_mark(mark).round_to(3)) == [-15.0, 19.0]
+  kit.expect_faces(sample_design())
+
+  tab.set_printing(true)
+  for box in tab.bounding_boxes(css(".sheet svg")) {
+    expect [box.width, box.height].map(pixels => (pixels * 25.4 / 96.0).round()) == [188.0, 256.0]
+  }
+}
+
+test "the size is no part of the design" {
+  set_time_limit(120s)
+  tab = open_workshop()
+  tab.click("Copy a link for a friend")
+  link = tab.copied()
+  tab.set_clipboard("")
+  tab.click("Print on film")
+  tab.click("Large")
+  tab.click("Close")
+  expect tab.is_disabled("Undo") and tab.stored(:unsent, "design") is none
+  tab.click("Copy a link for a friend")
+  expect tab.copied() == link
+  tab.click("Print on film")
+  expect tab.attribute("Small", "aria-pressed") == "true"
 }
 
 test "the maker is warned again before printing" {

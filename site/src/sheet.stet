@@ -1,49 +1,82 @@
-// The sheet to print on clear film: both fans at their true size, with no background. It fits on
-// A4 and on Letter. One sheet has both, so that a printer's scaling affects them alike.
+// A sheet to print on clear film, at its true size and with no background. It fits on A4 and on
+// Letter, inside margins of 10 mm. Lengths are in dots.
 import ./cutting { cutting_line, foot_depth, rim_radius }
 import ./fan { Layer }
-import ./geometry { Point, microns_per_dot }
+import ./geometry { Point, Pose, dots_per_millimeter, microns_per_dot, point }
 import ./outlines { Outlines, leaf_outline }
+import ./print_size { Plate }
 import ./secret { Secret }
 import ./target { rings_of, spot_radius }
 import ./wording { describe_turn }
 
+const width = 1880.0
+const height = 2560.0
 const margin = 20.0
 
-pub view Sheet(outlines: Outlines, secret: Secret) {
+pub view Sheet(plate: Plate, outlines: Outlines, secret: Secret) {
   <svg
-    id="sheet"
-    width="188mm"
-    height="256mm"
-    viewBox="0 0 1880 2560"
+    id="sheet-{plate.name}"
+    width="{width / F64(dots_per_millimeter)}mm"
+    height="{height / F64(dots_per_millimeter)}mm"
+    viewBox="0 0 {width} {height}"
     font-family="sans-serif"
     font-size="30"
     role="img"
-    aria-label="The sheet, with both fans"
+    aria-label={plate.title}
   >
-    <clipPath id="leaf"><path d={leaf_outline()}/></clipPath>
-    <g id="front" transform="translate(940 {margin + rim_radius})">
-      <Piece layer={:front} stripes={outlines.front} pivot={Point {}}/>
-      <RimMark pivot={Point {}} turn={0} label=""/>
-    </g>
-    <text x="40" y="1140">"Front fan"</text>
-    <g id="back" transform="translate(940 {2560.0 - margin - foot_depth - secret.pivot.y})">
-      <Piece layer={:back} stripes={outlines.back} pivot={secret.pivot}/>
-      <RimMark pivot={secret.pivot} turn={secret.first_turn} label="1"/>
-      <RimMark pivot={secret.pivot} turn={secret.second_turn} label="2"/>
-    </g>
-    <text x="40" y="2400">"Back fan"</text>
-    <text x="90" y="2440">"Face 1: {describe_turn(F64(secret.first_turn))}"</text>
-    <text x="90" y="2480">"Face 2: {describe_turn(F64(secret.second_turn))}"</text>
+    if plate.has(:front) {
+      <Piece plate={plate} layer={:front} stripes={outlines.front} pivot={Point {}}>
+        <RimMark pivot={Point {}} turn={0} label=""/>
+      </Piece>
+    }
+    if plate.has(:back) {
+      <Piece plate={plate} layer={:back} stripes={outlines.back} pivot={secret.pivot}>
+        <RimMark pivot={secret.pivot} turn={secret.first_turn} label="1"/>
+        <RimMark pivot={secret.pivot} turn={secret.second_turn} label="2"/>
+      </Piece>
+      <text x="90" y="2420">"Face 1: {describe_turn(F64(secret.first_turn))}"</text>
+      <text x="90" y="2460">"Face 2: {describe_turn(F64(secret.second_turn))}"</text>
+    }
+    <Rules/>
   </svg>
 }
 
-view Piece(layer: Layer, stripes: Str, pivot: Point) {
-  <g clip-path="url(#leaf)">
-    <path class="stripes" transform="translate({pivot.x} {pivot.y}) scale(0.1)" d={stripes}/>
+// Where the point of a fan's middle line that is level with its pin goes. A large fan is wider than
+// the sheet, so it lies on its side.
+fn place_on(plate: Plate, layer: Layer) -> Pose {
+  if plate != :both {
+    Pose { rivet: point(margin + foot_depth * plate.size.scale(), height / 2.0), tilt: 90.0 }
+  } else if layer == :front {
+    Pose { rivet: point(width / 2.0, margin + rim_radius) }
+  } else {
+    Pose { rivet: point(width / 2.0, height - margin - foot_depth) }
+  }
+}
+
+// A fan is drawn in the same way at both sizes, and then enlarged as a whole.
+view Piece(plate: Plate, layer: Layer, stripes: Str, pivot: Point, children: view()) {
+  place = place_on(plate, layer)
+
+  <g transform="translate({place.rivet.x} {place.rivet.y}) rotate({place.tilt})">
+    <g id={layer.name} transform="scale({plate.size.scale()}) translate(0 {-pivot.y})">
+      <clipPath id="leaf-{layer.name}"><path d={leaf_outline()}/></clipPath>
+      <g clip-path={if layer == :front { "url(#leaf-front)" } else { "url(#leaf-back)" }}>
+        <path class="stripes" transform="translate({pivot.x} {pivot.y}) scale(0.1)" d={stripes}/>
+      </g>
+      <Target layer={layer} pivot={pivot}/>
+      <path d={cutting_line(layer, pivot)} fill="none" stroke="black" stroke-width="2"/>
+      children()
+    </g>
   </g>
-  <Target layer={layer} pivot={pivot}/>
-  <path d={cutting_line(layer, pivot)} fill="none" stroke="black" stroke-width="2"/>
+}
+
+// To check the printer by. They're outside the fans, so they aren't enlarged.
+view Rules() {
+  <g transform="translate({2.0 * margin} {height - 2.0 * margin})">
+    <path d="M 0 0 H 500 M 0 0 V -500 M 500 0 V -20 M 0 -500 H 20" stroke="black" stroke-width="2"/>
+    <text x="380" y="-14">"50 mm"</text>
+    <text x="14" y="-460">"50 mm"</text>
+  </g>
 }
 
 view Target(layer: Layer, pivot: Point) {

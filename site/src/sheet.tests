@@ -5,18 +5,52 @@ import ./judging { checkered }
 import ./masks { sample_design }
 import ./outlines { outlines_of }
 import ./plotting { half_line }
+import ./print_size { PrintSize }
 
-// These seeds put the pivot furthest out, and the angles furthest apart or closest together.
-test "pinned by its targets and turned to its marks, the sheet shows each face" {
-  set_time_limit(120s)
-  (spacing, seed) = each((6, 22_209), (10, 1276), (16, 36_579))
-  design = checkered(spacing, u16(seed))
-  Kit([Sheet.html(outlines_of(design), design.secret()).xml()]).expect_faces(design)
+fn kit_of(size: PrintSize, outlines: Outlines, secret: Secret) -> Kit {
+  svgs = size.plates().map(plate => Sheet.html(plate, outlines, secret).xml())
+  Kit(svgs, if size == :small { 1.0 } else { 1.5 })
 }
 
 // Nothing else on a sheet depends on the stripes, and it's much quicker to read without them.
-fn kit_without_stripes(secret: Secret) -> Kit {
-  Kit([Sheet.html(Outlines { back: "", front: "" }, secret).xml()])
+fn kit_without_stripes(size: PrintSize, secret: Secret) -> Kit {
+  kit_of(size, Outlines { back: "", front: "" }, secret)
+}
+
+// These seeds put the pivot furthest out, and the angles furthest apart or closest together.
+test "pinned by its targets and turned to its marks, each size shows each face" {
+  set_time_limit(120s)
+  (spacing, seed) = each((6, 22_209), (10, 1276), (16, 36_579))
+  design = checkered(spacing, u16(seed))
+  kit_of(each(PrintSize.small, PrintSize.large), outlines_of(design), design.secret())
+    .expect_faces(design)
+}
+
+test "each leaf is 100 mm in radius when it's small, and 150 when it's large" {
+  (size, radius, across) = each((PrintSize.small, 100.0, 163.8), (PrintSize.large, 150.0, 245.7))
+  kit = kit_without_stripes(size, sample_design().secret())
+  for piece in [kit.back, kit.front] {
+    (left, right) = piece.leaf_corners()
+    expect left.distance_to(right).is_near(across, 0.05)
+
+    // The radius of the circle through the leaf's corners and the top of its edge.
+    top = piece.leaf.corners[100]
+    rise = top.distance_to(left.toward(right, 0.5))
+    expect (top.distance_to(left).pow(2.0) / (2.0 * rise)).is_near(radius, 0.001)
+  }
+}
+
+test "each sheet fits A4 and Letter, and has a 50 mm rule across and another down" {
+  kit = kit_without_stripes(each(PrintSize.small, PrintSize.large), sample_design().secret())
+  for page in [kit.back.page, kit.front.page] {
+    expect page.size.x <= 210.0 - 20.0 and page.size.y <= 279.4 - 20.0
+    spans = page.lines.map(line => line.to.minus(line.from))
+    for rule in [point(50.0, 0.0), point(0.0, -50.0)] {
+      expect spans.count(span => span.distance_to(rule) < 0.001) == 1
+    }
+
+    expect page.labels.count(label => label.text == "50 mm") == 2
+  }
 }
 
 // How many percent of the ringed part let light through.
@@ -42,7 +76,7 @@ fn percent_light(kit: Kit, turn: F64, slip: Point) -> F64 {
 
 test "the target is dark when the pins are true, and lets light through when they aren't" {
   set_time_limit(120s)
-  kit = kit_without_stripes(sample_design().secret())
+  kit = kit_without_stripes(each(PrintSize.small, PrintSize.large), sample_design().secret())
   expect [kit.back, kit.front].all(piece => piece.rings.any(ring => ring.outer >= 6.0))
   for turn in [-15.0, 0.0, 19.0] {
     expect percent_light(kit, turn, Point {}) == 0.0
@@ -81,8 +115,8 @@ fn expect_room_on_page(piece: Piece) {
   }
 }
 
-fn expect_sound_kit(secret: Secret) {
-  kit = kit_without_stripes(secret)
+fn expect_sound_kit(size: PrintSize, secret: Secret) {
+  kit = kit_without_stripes(size, secret)
   for piece in [kit.back, kit.front] {
     expect_clear_of_cut(piece)
     expect_room_on_page(piece)
@@ -93,17 +127,19 @@ fn expect_sound_kit(secret: Secret) {
     expect turn.is_near(recorded, 0.001)
 
     // Only stripes lie in the face's circle, and they fill it.
-    (on_back, on_front) = kit.on_pages(point(0.0, -63.0), turn)
+    (on_back, on_front) = kit.on_pages(point(0.0, -63.0 * kit.scale), turn)
     for (piece, middle) in [(kit.back, on_back), (kit.front, on_front)] {
-      expect piece.room_around(middle) > 34.0
-      expect piece.leaf.has(middle) and piece.leaf.distance_to(middle) >= 34.0
+      expect piece.room_around(middle) > 34.0 * kit.scale
+      expect piece.leaf.has(middle) and piece.leaf.distance_to(middle) >= 34.0 * kit.scale
     }
 
     // The tab sticks out past the back fan, far enough for a finger and thumb.
     outline = kit.front.cut.corners.map(at => kit.front.pose().to_fan(at).turned(turn))
     expect outline.any(at => {
       over = kit.back.pose().to_stage(at)
-      at.length() > 120.0 and not kit.back.cut.has(over) and kit.back.cut.distance_to(over) > 12.0
+      at.length() > 120.0 * kit.scale
+        and not kit.back.cut.has(over)
+        and kit.back.cut.distance_to(over) > 12.0
     })
   }
 }
@@ -112,10 +148,17 @@ test "at the furthest pins and angles, each fan cuts out whole and only stripes 
   set_time_limit(120s)
   pivot = point(each(-65.0, -30.0, 30.0, 65.0), each(0.0, 45.0))
   (first_turn, second_turn) = each((-22, 22), (-14, 14))
-  expect_sound_kit(Secret { pivot, first_turn, second_turn })
+  expect_sound_kit(each(PrintSize.small, PrintSize.large), Secret {
+    pivot,
+    first_turn,
+    second_turn,
+  })
 }
 
-test "for any seed, each fan cuts out whole and only stripes cover its face" (seed: u16) {
+test "for any seed, each fan cuts out whole and only stripes cover its face" (
+  size: PrintSize,
+  seed: u16,
+) {
   set_time_limit(120s)
-  expect_sound_kit(Secret.from_seed(seed))
+  expect_sound_kit(size, Secret.from_seed(seed))
 }
