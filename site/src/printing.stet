@@ -3,11 +3,12 @@ import browser
 import worker
 import widgets/dialog
 import ./design { Design }
-import ./detail { too_fine }
+import ./detail { Spacing, too_fine }
 import ./outlines { Outlines, outlines_of }
 import ./print_size { PrintSize }
 import ./secret { Expression }
 import ./sheet { Sheet }
+import ./wording { exact_millimeters }
 
 pub view PrintDialog(design: Design, on.close) {
   var size = PrintSize.small
@@ -39,6 +40,7 @@ pub view PrintDialog(design: Design, on.close) {
             <button aria-pressed={size == @size} on.click={@size = size}>{size.label}</button>
           }
         </div>
+        <Figures size={@size} spacing={design.spacing}/>
         <Advice design={design}/>
         <div class="row">
           <button class="primary" disabled={@outlines is none} on.click={Window.print()}>
@@ -60,6 +62,17 @@ fn download(size: PrintSize) {
     svg = XMLSerializer().serialize_to_string(sheet)
     Files.download(File([svg], plate.file_name, type: "image/svg+xml"))
   }
+}
+
+view Figures(size: PrintSize, spacing: Spacing) {
+  <dl class="figures">
+    <dt>"Face width"</dt>
+    <dd>{exact_millimeters(size.face_width())}</dd>
+    <dt>"Stripe spacing"</dt>
+    <dd>{exact_millimeters(size.stripe_spacing(spacing))}</dd>
+    <dt>"Pin error that loses the face"</dt>
+    <dd>{exact_millimeters(size.pin_error(spacing))}</dd>
+  </dl>
 }
 
 view Advice(design: Design) {

@@ -64,6 +64,23 @@ test "large is two sheets, which download by name and show the same faces at the
   }
 }
 
+test "the dialog gives the face's width, the spacing and the pin error, as they're printed" {
+  set_time_limit(120s)
+  tab = open_workshop()
+  for (spacing, small, large) in [
+    ("8", "68 mm, 0.8 mm, 0.2 mm", "102 mm, 1.2 mm, 0.3 mm"),
+    ("6", "68 mm, 0.6 mm, 0.15 mm", "102 mm, 0.9 mm, 0.22 mm"),
+    ("10", "68 mm, 1 mm, 0.25 mm", "102 mm, 1.5 mm, 0.37 mm"),
+  ] {
+    tab.type("Stripe spacing", spacing)
+    tab.click("Print on film")
+    expect tab.texts(css("dialog dd")).join(", ") == small
+    tab.click("Large")
+    expect tab.texts(css("dialog dd")).join(", ") == large
+    tab.click("Close")
+  }
+}
+
 test "the size is no part of the design" {
   set_time_limit(120s)
   tab = open_workshop()

@@ -3,6 +3,9 @@ import ./geometry { Point, dots_per_millimeter, point }
 
 pub fn millimeters(dots: F64) -> Text { "{(dots / F64(dots_per_millimeter)).to_fixed(1)} mm" }
 
+// With as many places as it needs.
+pub fn exact_millimeters(microns: Int) -> Text { "{F64(microns) / 1000.0} mm" }
+
 pub fn describe_turn(degrees: F64) -> Text {
   size = degrees.abs().round_to(1)
   if size == 0.0 { "0°" } else { "{size}° {side(degrees)}" }
@@ -18,4 +21,5 @@ fn side(amount: F64) -> Str {
 }
 
 expect [-17.0, -0.04, 2.26].map(describe_turn) == ["17° left", "0°", "2.3° right"]
+expect [102_000, 900, 220].map(exact_millimeters) == ["102 mm", "0.9 mm", "0.22 mm"]
 expect describe_pivot(point(-33.0, 11.0)) == "3.3 mm left, 1.1 mm down"
