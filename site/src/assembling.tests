@@ -37,6 +37,8 @@ fn cut_out(page: Frozen<Printout>, cut: Outline) -> Piece {
   Piece { page, cut, leaf, pin, rings, rim_marks, labels }
 }
 
+pub fn Piece.says(self, text: Str) -> Bool { @labels.any(label => label.text == text) }
+
 // The leaf's outline begins at its left corner, and has its right one 200 corners on.
 pub fn Piece.leaf_corners(self) -> (Point, Point) { (@leaf.corners[0], @leaf.corners[200]) }
 
@@ -65,7 +67,9 @@ pub fn Kit.new(svgs: [Text], scale: F64) -> Kit {
     for cut in page.loops { pieces.push(cut_out(page, cut)) }
   }
 
-  [front, back] = pieces.sorted_by(piece => piece.rim_marks.size) else panic("there are two fans")
+  expect pieces.size == 2
+  [back] = pieces.filter(piece => piece.says("Back")) else panic("one fan is the back")
+  [front] = pieces.filter(piece => piece.says("Front")) else panic("one fan is the front")
   Kit { back, front, scale }
 }
 

@@ -15,8 +15,8 @@ const right_shoulder = point(840.0, -560.0)
 const left_shoulder = point(-right_shoulder.x, right_shoulder.y)
 
 // The tab is off to one side, where the sheet has room for it.
-const tab_angle = 36.0
-const tab_radius = 1280.0
+pub const tab_angle = 36.0
+pub const tab_radius = 1280.0
 const tab_rounding = 150.0
 
 // A closed SVG path, measured from the rivet.

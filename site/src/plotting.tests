@@ -62,6 +62,7 @@ type Context {
   pose: Pose = Pose { rivet: Point {} },
   scale: F64 = 1.0,
   font_size: F64 = 0.0,
+  is_text_centered: Bool = false,
   clip: Outline? = none,
   clip_being_defined: Text? = none,
   text_at: Point? = none,
@@ -71,13 +72,14 @@ fn Context.on_page(self, at: Point) -> Point { @pose.to_stage(at.times(@scale)) 
 
 fn Context.label(self, at: Point, text: Str) -> Label {
   width = 0.7 * F64(max(text.char_count(), 1))
-  in_ems = [point(0.0, -0.9), point(width, -0.9), point(width, 0.25), point(0.0, 0.25)]
+  (left, right) = if @is_text_centered { (-width / 2.0, width / 2.0) } else { (0.0, width) }
+  in_ems = [point(left, -0.9), point(right, -0.9), point(right, 0.25), point(left, 0.25)]
   corners = in_ems.map(corner => @on_page(at.plus(corner.times(@font_size))))
   Label { at: @on_page(at), text, box: Outline { corners } }
 }
 
 const known_attributes = "xmlns id class role aria-label width height viewbox font-family "
-  + "font-size transform clip-path d stroke stroke-width x y r fill"
+  + "font-size transform clip-path d stroke stroke-width x y r fill text-anchor"
 
 pub fn printed(svg: Str) -> Printout {
   var page = Printout {}, open: List<Context> = [Context {}], clips = Map<Text, Text>()
@@ -114,6 +116,11 @@ fn enter(edit context: Context, tag: html.Tag, clips: Map<Text, Text>) {
   }
 
   if tag.get("font-size") is some(size) { context.font_size = number(size) }
+  if tag.get("text-anchor") is some(anchor) {
+    expect anchor == "middle"
+    context.is_text_centered = true
+  }
+
   if tag.get("clip-path") is some(address) {
     [corners] = traced(clips.get(address) else panic("there is no {address}"), context)
       else panic("can't clip to several outlines")

@@ -8,11 +8,13 @@ import ./outlines { Outlines, outlines_of }
 import ./print_size { PrintSize }
 import ./secret { Expression }
 import ./sheet { Sheet }
+import ./tag { tag_of }
 import ./wording { exact_millimeters }
 
 pub view PrintDialog(design: Design, on.close) {
   var size = PrintSize.small
   var outlines: Outlines? = none
+  live tag = tag_of(design, @size)
 
   task make_sheet {
     restart on design
@@ -28,7 +30,7 @@ pub view PrintDialog(design: Design, on.close) {
         for plate in @size.plates() {
           <div class="sheet">
             if @outlines is some(outlines) {
-              <Sheet plate={plate} outlines={outlines} secret={design.secret()}/>
+              <Sheet plate={plate} outlines={outlines} secret={design.secret()} tag={@tag}/>
             }
           </div>
         }
@@ -87,7 +89,7 @@ view Advice(design: Design) {
     <li>
       "Print on clear film, A4 or Letter, at 100% and the best quality. Check that each rule is 50 mm."
     </li>
-    <li>"Cut out each fan along the line that goes round it."</li>
+    <li>"Cut out each fan along the line that goes round it. Both should have the same tag."</li>
     <li>
       "Lay the front fan on the back one, both face up. Slide them until the target goes dark."
     </li>

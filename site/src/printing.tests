@@ -1,7 +1,7 @@
-import test_tabs { css, role }
+import test_tabs { BrowserTab, css, role }
 import ./assembling { Kit }
 import ./looking { settle }
-import ./making { open_workshop }
+import ./making { draw_line, open_workshop }
 import ./masks { sample_design }
 import ./outlines { outlines_of }
 
@@ -79,6 +79,34 @@ test "the dialog gives the face's width, the spacing and the pin error, as they'
     expect tab.texts(css("dialog dd")).join(", ") == large
     tab.click("Close")
   }
+}
+
+// Reads the tag from both fans, and closes the dialog.
+fn read_tag(tab: BrowserTab) -> Text {
+  settle()
+  [front, back] = tab.texts(css(".tag")) else panic("each fan has a tag")
+  expect front == back
+  tab.click("Close")
+  front
+}
+
+fn draft_tag(tab: BrowserTab, size: Str) -> Text {
+  tab.click("Print on film")
+  tab.click(size)
+  read_tag(tab)
+}
+
+test "the tag stays the same until the drawing, the pivot or the size changes" {
+  set_time_limit(120s)
+  tab = open_workshop()
+  var tags: List<Text> = [draft_tag(tab, "Small")]
+  expect draft_tag(tab, "Small") == tags[0]
+  draw_line(tab, "second", (85.0, 20.0), (85.0, 20.0))
+  tags.push(draft_tag(tab, "Small"))
+  tab.click("New pivot and angles")
+  tags.push(draft_tag(tab, "Small"))
+  tags.push(draft_tag(tab, "Large"))
+  expect Set.of(tags).size == 4
 }
 
 test "the size is no part of the design" {

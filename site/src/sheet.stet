@@ -1,7 +1,7 @@
 // A sheet to print on clear film, at its true size and with no background. It fits on A4 and on
 // Letter, inside margins of 10 mm. Lengths are in dots.
-import ./cutting { cutting_line, foot_depth, rim_radius }
-import ./fan { Layer }
+import ./cutting { cutting_line, foot_depth, rim_radius, tab_angle, tab_radius }
+import ./fan { Layer, inner_radius }
 import ./geometry { Point, Pose, dots_per_millimeter, microns_per_dot, point }
 import ./outlines { Outlines, leaf_outline }
 import ./print_size { Plate }
@@ -13,7 +13,7 @@ const width = 1880.0
 const height = 2560.0
 const margin = 20.0
 
-pub view Sheet(plate: Plate, outlines: Outlines, secret: Secret) {
+pub view Sheet(plate: Plate, outlines: Outlines, secret: Secret, tag: Str) {
   <svg
     id="sheet-{plate.name}"
     width="{width / F64(dots_per_millimeter)}mm"
@@ -27,12 +27,14 @@ pub view Sheet(plate: Plate, outlines: Outlines, secret: Secret) {
     if plate.has(:front) {
       <Piece plate={plate} layer={:front} stripes={outlines.front} pivot={Point {}}>
         <RimMark pivot={Point {}} turn={0} label=""/>
+        <Label name="Front" tag={tag} angle={tab_angle} radius={tab_radius - 50.0}/>
       </Piece>
     }
     if plate.has(:back) {
       <Piece plate={plate} layer={:back} stripes={outlines.back} pivot={secret.pivot}>
         <RimMark pivot={secret.pivot} turn={secret.first_turn} label="1"/>
         <RimMark pivot={secret.pivot} turn={secret.second_turn} label="2"/>
+        <Label name="Back" tag={tag} angle={0.0} radius={inner_radius - 70.0}/>
       </Piece>
       <text x="90" y="2420">"Face 1: {describe_turn(F64(secret.first_turn))}"</text>
       <text x="90" y="2460">"Face 2: {describe_turn(F64(secret.second_turn))}"</text>
@@ -76,6 +78,14 @@ view Rules() {
     <path d="M 0 0 H 500 M 0 0 V -500 M 500 0 V -20 M 0 -500 H 20" stroke="black" stroke-width="2"/>
     <text x="380" y="-14">"50 mm"</text>
     <text x="14" y="-460">"50 mm"</text>
+  </g>
+}
+
+// The front fan's is on its tab and the back fan's is under its leaf, so neither hides the other.
+view Label(name: Str, tag: Str, angle: F64, radius: F64) {
+  <g text-anchor="middle" transform="rotate({angle}) translate(0 {-radius})">
+    <text x="0" y="0">{name}</text>
+    <text class="tag" x="0" y="38">{tag}</text>
   </g>
 }
 

@@ -8,7 +8,7 @@ import ./plotting { half_line }
 import ./print_size { PrintSize }
 
 fn kit_of(size: PrintSize, outlines: Outlines, secret: Secret) -> Kit {
-  svgs = size.plates().map(plate => Sheet.html(plate, outlines, secret).xml())
+  svgs = size.plates().map(plate => Sheet.html(plate, outlines, secret, "D0D0D0").xml())
   Kit(svgs, if size == :small { 1.0 } else { 1.5 })
 }
 
@@ -104,6 +104,13 @@ fn expect_clear_of_cut(piece: Piece) {
   expect piece.rings.all(ring => piece.cut.distance_to(piece.pin) >= ring.outer + 1.0 + half_line)
 }
 
+fn expect_labels_legible(piece: Piece) {
+  for label in piece.labels {
+    expect label.box.corners.all(at => not piece.leaf.has(at))
+    expect piece.rings.all(ring => label.box.distance_to(piece.pin) > ring.outer + 2.0)
+  }
+}
+
 // All the ink is on the sheet, and whatever isn't part of a fan stays off it.
 fn expect_room_on_page(piece: Piece) {
   page = piece.page
@@ -118,6 +125,8 @@ fn expect_room_on_page(piece: Piece) {
 fn expect_sound_kit(size: PrintSize, secret: Secret) {
   kit = kit_without_stripes(size, secret)
   for piece in [kit.back, kit.front] {
+    expect piece.says("D0D0D0")
+    expect_labels_legible(piece)
     expect_clear_of_cut(piece)
     expect_room_on_page(piece)
   }
