@@ -34,3 +34,8 @@ pub fn Bill.name_of(self, expression: Expression) -> Text {
     :own(_) | :gift(_) => "The {expression.name} face"
   }
 }
+
+// Only a mask's faces have names of their own.
+pub fn Bill.face_names(self) -> (Text, Text)? {
+  if self is :act(_) { (@name_of(:first), @name_of(:second)) } else { none }
+}

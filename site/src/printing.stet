@@ -2,6 +2,7 @@
 import browser
 import worker
 import widgets/dialog
+import ./bill { Bill }
 import ./design { Design }
 import ./detail { Spacing, too_fine }
 import ./outlines { Outlines, outlines_of }
@@ -11,16 +12,17 @@ import ./sheet { Sheet }
 import ./tag { tag_of }
 import ./wording { exact_millimeters }
 
-pub view PrintDialog(design: Design, on.close) {
+pub view PrintDialog(bill: Bill, on.close) {
   var size = PrintSize.small
   var outlines: Outlines? = none
-  live tag = tag_of(design, @size)
+  live design = bill.design()
+  live tag = tag_of(@design, @size)
 
   task make_sheet {
-    restart on design
+    restart on @design
 
     @outlines = none
-    wanted = design
+    wanted = @design
     @outlines = await worker.run(() => outlines_of(wanted)) else outlines_of(wanted)
   }
 
@@ -30,7 +32,13 @@ pub view PrintDialog(design: Design, on.close) {
         for plate in @size.plates() {
           <div class="sheet">
             if @outlines is some(outlines) {
-              <Sheet plate={plate} outlines={outlines} secret={design.secret()} tag={@tag}/>
+              <Sheet
+                plate={plate}
+                outlines={outlines}
+                secret={bill.secret()}
+                tag={@tag}
+                names={bill.face_names()}
+              />
             }
           </div>
         }
@@ -42,8 +50,8 @@ pub view PrintDialog(design: Design, on.close) {
             <button aria-pressed={size == @size} on.click={@size = size}>{size.label}</button>
           }
         </div>
-        <Figures size={@size} spacing={design.spacing}/>
-        <Advice design={design}/>
+        <Figures size={@size} spacing={@design.spacing}/>
+        <Advice design={@design}/>
         <div class="row">
           <button class="primary" disabled={@outlines is none} on.click={Window.print()}>
             "Print"

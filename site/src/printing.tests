@@ -1,8 +1,10 @@
-import test_tabs { BrowserTab, css, role }
+import test_tabs { BrowserTab, css, in_row, role }
 import ./assembling { Kit }
-import ./looking { settle }
-import ./making { draw_line, open_workshop }
-import ./masks { sample_design }
+import ./code { to_code }
+import ./face { Face }
+import ./looking { open_theater, settle, tone_on_face }
+import ./making { color_on_pad, draw_line, open_workshop }
+import ./masks { Act, sample_design }
 import ./outlines { outlines_of }
 
 with test_tabs
@@ -131,4 +133,118 @@ test "the maker is warned again before printing" {
   tab.type("Stripe spacing", "16")
   tab.click("Print on film")
   expect tab.has_text(css("dialog .alert"), "Some of the first face is too fine")
+}
+
+fn find_a_face(tab: BrowserTab) {
+  tab.click("Find a face for me")
+  settle()
+}
+
+fn solve(tab: BrowserTab) {
+  for offer in ["Mark the pivot", "Pin it for me"] { tab.click(offer) }
+  for _ in 0..2 {
+    expect not tab.is_visible("Print this pair")
+    find_a_face(tab)
+  }
+}
+
+fn download_small(tab: BrowserTab) -> Kit {
+  settle()
+  tab.click("Download SVG")
+  Kit([tab.downloads().last()?.text() else panic("a sheet was downloaded")], 1.0)
+}
+
+test "a mask can be printed only while both its faces are found, and its sheet names them" {
+  set_time_limit(120s)
+  tab = open_theater()
+  solve(tab)
+  tab.click("Print this pair")
+  kit = download_small(tab)
+  expect tab.texts(css(".sheet text", showing: "Face"))
+    == ["Face 1: Comedy, 17° left", "Face 2: Tragedy, 14° right"]
+  kit.expect_faces(Act.player.design(), names: ("Comedy", "Tragedy"))
+  tab.click("Close")
+
+  tab.click("The Fox")
+  expect not tab.is_visible("Print this pair")
+  tab.click("The Player (solved)")
+  expect tab.is_visible("Print this pair")
+  tab.click("Start over")
+  expect not tab.is_visible("Print this pair")
+}
+
+// Tries them with the focus on a button, and again after a click on something that can't take it.
+fn press_keys_in_dialog(tab: BrowserTab) {
+  for target in ["Large", css("dialog h2"), css(".sheet:first-child")] {
+    tab.click(target)
+    for key in ["left", "left", "up", "shift+left", "right", "down", "ctrl+z"] { tab.press(key) }
+  }
+
+  tab.press("escape")
+  expect tab.count(css("dialog")) == 0
+  settle()
+}
+
+test "printing, and keys pressed in the dialog, leave the stage and the drawing as they were" {
+  set_time_limit(120s)
+  tab = open_workshop()
+  draw_line(tab, "first", (85.0, 20.0), (85.0, 20.0))
+  saved = tab.stored(:unsent, "design")
+  tab.click("Print on film")
+  press_keys_in_dialog(tab)
+
+  tab.click("Find the faces")
+  solve(tab)
+  tab.click("Print this pair")
+  press_keys_in_dialog(tab)
+  expect tab.texts(css(".cue h2, #angle")) == ["Tragedy", "14° right"]
+  expect tone_on_face(tab, 0.0, 58.0) == "dark"
+  tab.click("Make your own")
+  expect color_on_pad(tab, "first", 85.0, 20.0) == "ink" and tab.stored(:unsent, "design") == saved
+}
+
+test "a friend's pair prints, with its warning at both sizes" {
+  set_time_limit(120s)
+  first = Face.inked_where((x, y) => x < 60 or (120 <= x < 122 and 50 <= y < 120))
+  gift = Design { first, second: Face.inked_where((_, y) => y < 85), seed: 7 }
+  tab = open_theater(address: "/#{to_code(gift)}")
+  solve(tab)
+  tab.click("Print this pair")
+  download_small(tab).expect_faces(gift)
+  for size in ["Large", "Small"] {
+    tab.click(size)
+    expect tab.texts(css("dialog .alert"))
+      == ["Some of the first face is too fine for the stripes, and may be lost."]
+    expect tab.is_enabled("Print")
+  }
+}
+
+test "a link that's opened under the dialog doesn't have its answer given away" {
+  set_time_limit(120s)
+  tab = open_theater()
+  solve(tab)
+  tab.click("Print this pair")
+  tab.visit("/#{to_code(sample_design())}")
+  settle()
+  expect tab.count(css("dialog")) == 0 and tab.is_visible("The Player (solved)")
+  solve(tab)
+  expect tab.count(css("dialog")) == 0
+}
+
+test "the stage prints the pair that's on it, though the drawing has changed since" {
+  set_time_limit(120s)
+  tab = open_workshop()
+  tab.click("Try it on the stage")
+  solve(tab)
+  tab.click("Make your own")
+  tab.click(in_row("The first face", "Invert"))
+  tab.click("Print on film")
+  sample = sample_design()
+  download_small(tab).expect_faces(Design { ..sample, first: sample.first.inverted() })
+  new_tag = read_tag(tab)
+
+  tab.click("Find the faces")
+  tab.click("Print this pair")
+  download_small(tab).expect_faces(sample)
+  expect read_tag(tab) != new_tag
 }

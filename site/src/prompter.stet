@@ -1,6 +1,7 @@
 // The panel beside the stage, which says what to do next and records what has been found.
 import icons { Icon }
 import widgets/shortcuts
+import ./printing { PrintDialog }
 import ./rig { furthest_turn }
 import ./secret { Expression }
 import ./stage
@@ -20,11 +21,20 @@ pub view Prompter() {
       <button on.click={stage.help()}>{stage.offer.label}</button>
       <button class="ghost" on.click={stage.start_over()}>"Start over"</button>
     </div>
+    if stage.sought.is_empty() { <PrintOffer/> }
     <details class="wide-only">
       <summary>"Keys, when the stage has the focus"</summary>
       <shortcuts.Sheet commands={stage_keys.commands()}/>
     </details>
   </aside>
+}
+
+// The sheet gives the answer away, so its dialog goes too if an unsolved pair takes the stage.
+view PrintOffer() {
+  var is_printing = false
+
+  <button on.click={@is_printing = true}><Icon name={icons.printer}/>"Print this pair"</button>
+  if @is_printing { <PrintDialog bill={stage.bill} on.close={@is_printing = false}/> }
 }
 
 view Cue() {

@@ -13,7 +13,7 @@ const width = 1880.0
 const height = 2560.0
 const margin = 20.0
 
-pub view Sheet(plate: Plate, outlines: Outlines, secret: Secret, tag: Str) {
+pub view Sheet(plate: Plate, outlines: Outlines, secret: Secret, tag: Str, names: (Text, Text)?) {
   <svg
     id="sheet-{plate.name}"
     width="{width / F64(dots_per_millimeter)}mm"
@@ -36,11 +36,16 @@ pub view Sheet(plate: Plate, outlines: Outlines, secret: Secret, tag: Str) {
         <RimMark pivot={secret.pivot} turn={secret.second_turn} label="2"/>
         <Label name="Back" tag={tag} angle={0.0} radius={inner_radius - 70.0}/>
       </Piece>
-      <text x="90" y="2420">"Face 1: {describe_turn(F64(secret.first_turn))}"</text>
-      <text x="90" y="2460">"Face 2: {describe_turn(F64(secret.second_turn))}"</text>
+      <text x="70" y="2434">"Face 1: {caption(names?.0, secret.first_turn)}"</text>
+      <text x="70" y="2470">"Face 2: {caption(names?.1, secret.second_turn)}"</text>
     }
     <Rules/>
   </svg>
+}
+
+fn caption(name: Text?, turn: Int) -> Text {
+  angle = describe_turn(F64(turn))
+  if name is some(known) { "{known}, {angle}" } else { angle }
 }
 
 // Where the point of a fan's middle line that is level with its pin goes. A large fan is wider than

@@ -7,14 +7,14 @@ import ./outlines { outlines_of }
 import ./plotting { half_line }
 import ./print_size { PrintSize }
 
-fn kit_of(size: PrintSize, outlines: Outlines, secret: Secret) -> Kit {
-  svgs = size.plates().map(plate => Sheet.html(plate, outlines, secret, "D0D0D0").xml())
+fn kit_of(size: PrintSize, outlines: Outlines, secret: Secret, names: (Text, Text)? = none) -> Kit {
+  svgs = size.plates().map(plate => Sheet.html(plate, outlines, secret, "D0D0D0", names).xml())
   Kit(svgs, if size == :small { 1.0 } else { 1.5 })
 }
 
 // Nothing else on a sheet depends on the stripes, and it's much quicker to read without them.
 fn kit_without_stripes(size: PrintSize, secret: Secret) -> Kit {
-  kit_of(size, Outlines { back: "", front: "" }, secret)
+  kit_of(size, Outlines { back: "", front: "" }, secret, names: ("Mischief", "Tragedy"))
 }
 
 // These seeds put the pivot furthest out, and the angles furthest apart or closest together.
