@@ -1,6 +1,6 @@
 h2 { margin: 0; font: 1.7rem var(--font-heading) }
 ol { display: grid; gap: 0.6rem; margin: 0; padding-inline-start: 1.3rem }
-.figures { display: grid; grid-template-columns: 1fr auto; gap: 0.2rem 1rem; margin: 0 }
+.figures { display: grid; grid-template-columns: 1fr auto; gap: 0.2rem 1rem; align-items: baseline; margin: 0 }
 .figures dd { margin: 0; text-align: end; font-variant-numeric: tabular-nums }
 .sheet :global(svg) { display: block; width: 100%; height: auto }
 
