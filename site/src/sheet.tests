@@ -53,11 +53,11 @@ test "each sheet fits A4 and Letter, and has a 50 mm rule across and another dow
   }
 }
 
-// How many percent of the ringed part let light through.
-fn percent_light(kit: Kit, turn: F64, slip: Point) -> F64 {
+// How many percent of the ringed part let light through. `inset` leaves out that much of its edges.
+fn percent_light(kit: Kit, turn: F64, slip: Point, inset: F64 = 0.0) -> F64 {
   rings = (kit.back.rings + kit.front.rings).filter(ring => ring.inner > 0.0)
-  inner = rings.map(ring => ring.inner).min() else panic("there are rings")
-  outer = rings.map(ring => ring.outer).max() else panic("there are rings")
+  inner = (rings.map(ring => ring.inner).min() else panic("there are rings")) + inset
+  outer = (rings.map(ring => ring.outer).max() else panic("there are rings")) - inset
 
   // A sunflower's seeds cover the part evenly, and no two are at the same radius.
   seeds = List.filled_by(10_000, i => {
@@ -82,6 +82,9 @@ test "the target is dark when the pins are true, and lets light through when the
     expect percent_light(kit, turn, Point {}) == 0.0
     for slip in [point(0.0, -0.1), point(-0.1, 0.0), polar(0.8, 45.0)] {
       expect percent_light(kit, turn, slip) >= 5.0
+
+      // Light that only gets in round the edge of the rings mustn't be needed.
+      expect percent_light(kit, turn, slip, inset: 1.0) >= 5.0
     }
   }
 

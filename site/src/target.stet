@@ -6,8 +6,9 @@ import ./fan { Layer }
 const ring_width = 250
 const rings_per_fan = 11
 
-// Each ring laps over its neighbors by this much, since edges that only meet leave a bright seam.
-const lap = 10
+// Each ring is this much wider on each side, since edges that only meet leave a bright seam. Much
+// more would hide a slip of 0.1 mm at the large size.
+const lap = 5
 
 // The middle is left clear, but for the spot to pierce.
 pub const spot_radius = 250
