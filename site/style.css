@@ -27,6 +27,7 @@
 @page { margin: 10mm }
 
 @media print {
+  :root, body { background: none }
   .house { padding: 0 }
 
   /* Nothing but the sheet may land on the film. */
