@@ -93,8 +93,14 @@ pub fn Kit.on_pages(self, at: Point, turn: F64, slip: Point = Point {}) -> (Poin
 pub fn Kit.expect_faces(self, design: Design, names: (Text, Text)? = none) {
   for (expression, label) in [(Expression.first, "1"), (Expression.second, "2")] {
     turn = @turn_to_mark(label)
-    name = if names is some((first, second)) { "{if label == "1" { first } else { second }}, " } else { "" }
-    caption = "Face {label}: {name}{turn.abs().round()}° {if turn < 0.0 { "left" } else { "right" }}"
+    name = if names is some((first, second)) {
+      "{if label == "1" { first } else { second }}, "
+    } else {
+      ""
+    }
+
+    caption =
+      "Face {label}: {name}{turn.abs().round()}° {if turn < 0.0 { "left" } else { "right" }}"
     expect @back.page.labels.any(it => it.text == caption)
 
     tones = tones_of(design.face(expression), design.spacing, dots => {

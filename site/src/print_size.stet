@@ -10,10 +10,10 @@ pub table PrintSize | label: Str | percent: Int {
 }
 
 // What is printed on one sheet.
-pub table Plate | size: PrintSize | title: Str                   | file_name: Str {
-  both          | :small          | "The sheet, with both fans"  | "face-in-the-fans.svg"
-  front         | :large          | "The front fan's sheet"      | "face-in-the-fans-front.svg"
-  back          | :large          | "The back fan's sheet"       | "face-in-the-fans-back.svg"
+pub table Plate | size: PrintSize | title: Str                  | file_name: Str {
+  both          | :small          | "The sheet, with both fans" | "face-in-the-fans.svg"
+  front         | :large          | "The front fan's sheet"     | "face-in-the-fans-front.svg"
+  back          | :large          | "The back fan's sheet"      | "face-in-the-fans-back.svg"
 }
 
 pub fn PrintSize.plates(self) -> List<Plate> { Plate.all.filter(plate => plate.size == self) }

@@ -34,7 +34,9 @@ view PrintOffer() {
   var is_printing = false
 
   <button on.click={@is_printing = true}><Icon name={icons.printer}/>"Print this pair"</button>
-  if @is_printing { <PrintDialog bill={stage.bill} on.close={@is_printing = false}/> }
+  if @is_printing {
+    <PrintDialog bill={stage.bill} on.close={@is_printing = false}/>
+  }
 }
 
 view Cue() {
