@@ -1,6 +1,8 @@
 // The target round each fan's pin. One fan's rings fill the other's gaps, so it goes dark just when
-// the pins are true, however the fans are turned. Lengths are in microns from the pin.
+// the pins are true, however the fans are turned. Lengths are in microns from the pin, at the
+// small size.
 import ./fan { Layer }
+import ./print_size { PrintSize }
 
 // Narrow rings make a small slip let a lot of light through.
 const ring_width = 250
@@ -22,4 +24,39 @@ pub fn rings_of(layer: Layer) -> List<Ring> {
     edge = start + 2 * ring_width * i
     Ring { inner: edge - lap, outer: edge + ring_width + lap }
   })
+}
+
+spec fn is_inked(layer: Layer, radius: Int) -> Bool {
+  any ring in rings_of(layer) { ring.inner <= radius <= ring.outer }
+}
+
+spec fn is_ringed(radius: Int) -> Bool { 1000 <= radius <= 6500 }
+
+// With the pins true, a point is equally far from both at any angle.
+pub proof fn true_pins_are_dark(radius: Int) {
+  require is_ringed(radius)
+  claim is_inked(:back, radius) or is_inked(:front, radius)
+}
+
+// Whether circles of these radii round the two pins cross, when the pins are `apart` as printed.
+spec fn circles_cross(size: PrintSize, back: Int, front: Int, apart: Int) -> Bool {
+  (back - front).abs() * size.percent < 100 * apart < (back + front) * size.percent
+}
+
+// With the pins from 0.1 to 12 mm apart, a clear circle of one target crosses one of the other.
+pub proof fn untrue_pins_let_light_through(size: PrintSize, apart: Int) {
+  require 100 <= apart <= 12_000
+  claim any back: Int {
+    any front: Int {
+      is_ringed(back)
+        and not is_inked(:back, back)
+        and is_ringed(front)
+        and not is_inked(:front, front)
+        and circles_cross(size, back, front, apart)
+    }
+  }
+
+  // These are just either side of the last edge that the two fans' rings share.
+  prove not is_inked(:back, 6275) and not is_inked(:front, 6225)
+  prove circles_cross(size, 6275, 6225, apart)
 }
