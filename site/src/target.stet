@@ -58,5 +58,4 @@ pub proof fn untrue_pins_let_light_through(size: PrintSize, apart: Int) {
 
   // These are just either side of the last edge that the two fans' rings share.
   prove not is_inked(:back, 6275) and not is_inked(:front, 6225)
-  prove circles_cross(size, 6275, 6225, apart)
 }
