@@ -1,0 +1,40 @@
+import ./brushing { eyes_and_mouth, ground_for, line }
+import ./detail { too_fine }
+import ./face { Face }
+import ./geometry { point }
+
+fn with_whisker(take face: Face, height: F64, is_ink: Bool = true) -> Face {
+  line(edit face, point(-6.0, height), point(6.0, height), 0.8, is_ink: is_ink)
+  face
+}
+
+fn rings(kept: Kept, face: Face, spacing: Spacing = 8) -> List<Bool> {
+  kept.standings(face, spacing).map(it => it == :ringed)
+}
+
+test "a kept line or gap has no ring, and one that's drawn later has its own" {
+  is_ink = each(true, false)
+  face = with_whisker(ground_for(is_ink), -24.0, is_ink: is_ink)
+  expect rings(Kept.nothing(), face).count(it => it) == 2 * 32
+  kept = Kept.nothing().with_all(face, 8)
+  expect not rings(kept, face).has(true)
+
+  both = with_whisker(face, 0.0, is_ink: is_ink)
+  expect rings(kept, both) == too_fine(with_whisker(ground_for(is_ink), 0.0, is_ink: is_ink), 8)
+  expect kept.with_all(both, 8).standings(both, 8).count(it => it == :kept) == 4 * 32
+}
+
+test "a detail is kept for finer stripes, but not for wider ones until it's kept again" {
+  face = with_whisker(eyes_and_mouth(), -24.0)
+  kept = Kept.nothing().with_all(face, 8)
+  expect too_fine(face, 6).has(true) and not rings(kept, face, spacing: 6).has(true)
+  expect rings(kept, face, spacing: 10) == too_fine(face, 10)
+
+  twice = kept.with_all(face, 10).with_all(face, 6)
+  expect not rings(twice, face, spacing: each(6, 8, 10)).has(true)
+}
+
+test "a kept line is ringed once it's a gap" {
+  face = with_whisker(Face.blank(), -24.0)
+  expect rings(Kept.nothing().with_all(face, 8), face.inverted()).count(it => it) == 2 * 32
+}
