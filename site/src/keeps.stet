@@ -1,0 +1,68 @@
+// What is kept on both faces, in the short form in which it's saved.
+import codec
+import json { Json }
+import ./design { Design }
+import ./detail { Spacing }
+import ./face { cell_count }
+import ./kept { Kept, Pass }
+import ./secret { Expression }
+
+data Entry { code: Text = "" }
+Entry is Json
+
+pub type Keeps { first: Entry = Entry {}, second: Entry = Entry {} }
+Keeps is Json
+
+pub fn Keeps.nothing() -> Keeps { Keeps {} }
+
+fn Keeps.entry(self, expression: Expression) -> edit Entry {
+  if expression == :first { @first } else { @second }
+}
+
+// A code that can't be read keeps nothing, which only brings the warning back.
+pub fn Keeps.on(self, expression: Expression) -> Kept {
+  unpacked(@entry(expression).code) else Kept.nothing()
+}
+
+pub fn Keeps.keep(edit self, expression: Expression, design: Design) {
+  kept = @on(expression).with_all(design.face(expression), design.spacing)
+  @entry(expression).code = packed(kept)
+}
+
+pub fn Keeps.show_again(edit self, expression: Expression) { @entry(expression).code = "" }
+
+// Each run of like cells is two bytes, which are their pass and their number.
+fn packed(kept: Kept) -> Text {
+  if kept == Kept.nothing() { return "" }
+  var runs = List<u8>()
+  for i, pass in kept.passes {
+    if i == 0 or pass != kept.passes[i - 1] or runs.last() == 255 {
+      runs.extend([to_byte(pass), 0])
+    }
+
+    runs[runs.size - 1] += 1
+  }
+
+  codec.base64_url(runs)
+}
+
+fn unpacked(code: Str) -> Kept? {
+  var passes = List<Pass?>()
+  for run in (try codec.from_base64(code)).chunks(2) {
+    [byte, size] = run else return none
+    if Int(size) > cell_count - passes.size { return none }
+    passes.grow_by(size, from_byte(byte))
+  }
+
+  if passes.size == cell_count { Kept { passes } } else { none }
+}
+
+// A spacing is even, which leaves the last bit for the color.
+fn to_byte(pass: Pass?) -> u8 {
+  Pass { is_ink, spacing } = pass else return 0
+  u8(if is_ink { spacing + 1 } else { spacing })
+}
+
+fn from_byte(byte: u8) -> Pass? {
+  Pass { is_ink: byte % 2 == 1, spacing: try Spacing.of(byte - byte % 2) }
+}
