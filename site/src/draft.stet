@@ -3,9 +3,10 @@ import storage
 import extra/undo
 import ./code { from_code, to_code }
 import ./design { Design }
-import ./detail { too_fine }
 import ./face { Face, cells_across, mirrored }
 import ./geometry { Point, point }
+import ./keeps { Keeps }
+import ./kept { Standing }
 import ./masks { sample_design }
 import ./secret { Expression }
 
@@ -45,14 +46,32 @@ pub live is_unreadable =
 pub live can_undo = @history.can_undo()
 pub live can_redo = @history.can_redo()
 
-live first_too_fine = too_fine(@design.first, @design.spacing)
-live second_too_fine = too_fine(@design.second, @design.spacing)
+// Keeping is no part of the design, so it has a slot of its own.
+live keeps = storage.slot("kept", Keeps.nothing(), area: :unsent)
 
-pub fn fine_cells(expression: Expression) -> List<Bool> {
-  if expression == :first { @first_too_fine } else { @second_too_fine }
+live first_standings = @keeps.value.on(:first).standings(@design.first, @design.spacing)
+live second_standings = @keeps.value.on(:second).standings(@design.second, @design.spacing)
+
+fn standings(expression: Expression) -> List<Standing> {
+  if expression == :first { @first_standings } else { @second_standings }
 }
 
-pub fn has_fine_detail(expression: Expression) -> Bool { fine_cells(expression).has(true) }
+pub fn ringed_cells(expression: Expression) -> List<Bool> {
+  standings(expression).map(it => it == :ringed)
+}
+
+// A face counts as kept only if none of it is ringed.
+pub fn standing(expression: Expression) -> Standing {
+  cells = standings(expression)
+  if cells.has(:ringed) { :ringed } else if cells.has(:kept) { :kept } else { :bold }
+}
+
+pub fn keep(expression: Expression) {
+  drawn = @design
+  @keeps.change(it => it.keep(expression, drawn))
+}
+
+pub fn show_again(expression: Expression) { @keeps.change(it => it.show_again(expression)) }
 
 pub fn face_on_pad(expression: Expression) -> Face {
   if @stroke is some(stroke) and stroke.expression == expression { return stroke.face }

@@ -11,7 +11,7 @@ data Entry { code: Text = "" }
 Entry is Json
 
 pub type Keeps { first: Entry = Entry {}, second: Entry = Entry {} }
-Keeps is Json
+pub Keeps is Json
 
 pub fn Keeps.nothing() -> Keeps { Keeps {} }
 

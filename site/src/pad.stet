@@ -14,7 +14,7 @@ const ring_radius = 7.0
 pub view Pad(expression: Expression) {
   var pen: CanvasRenderingContext2D? = none
   live face = draft.face_on_pad(expression)
-  live fine = draft.fine_cells(expression)
+  live fine = draft.ringed_cells(expression)
 
   task paint {
     restart on @face, @fine, @pen is none

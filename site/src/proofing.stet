@@ -29,19 +29,40 @@ pub view Preview(films: Frozen<Films>, alignment: Alignment, label: Str) {
 }
 
 pub view Verdict(expression: Expression) {
+  live standing = draft.standing(expression)
   live finest = millimeters(F64(2 * draft.design.spacing))
 
   fn thicken() {
     draft.set_face(expression, mended(draft.design.face(expression), draft.design.spacing))
   }
 
-  <div class="verdict" class.too-fine={draft.has_fine_detail(expression)} role="status">
-    if draft.has_fine_detail(expression) {
+  // Each of these two buttons takes the other's place, and so hands it the focus.
+  fn keep() {
+    draft.keep(expression)
+    Window.focus("show-again-{expression.name}")
+  }
+
+  fn show_again() {
+    draft.show_again(expression)
+    Window.focus("keep-{expression.name}")
+  }
+
+  <div class="verdict" class.too-fine={@standing == :ringed} role="status">
+    if @standing == :ringed {
       <Icon name={icons.triangle_alert}/>
       <p>
         "The parts ringed in red are under {@finest} wide, which is too fine for these stripes."
       </p>
-      <button class="small" on.click={thicken()}>"Thicken"</button>
+      <div class="choices">
+        <button class="small" on.click={thicken()}>"Thicken"</button>
+        <button id="keep-{expression.name}" class="small" on.click={keep()}>"Keep"</button>
+      </div>
+    } else if @standing == :kept {
+      <Icon name={icons.check}/>
+      <p>"Fine detail kept."</p>
+      <button id="show-again-{expression.name}" class="small" on.click={show_again()}>
+        "Show it again"
+      </button>
     } else if draft.design.face(expression).is_blank() {
       <Icon name={icons.brush}/>
       <p>"There's nothing to hide yet. Two eyes and a mouth will do."</p>

@@ -1,0 +1,240 @@
+// "Keep" and "Show it again", as a maker meets them. The pads count in cells of 0.4 mm.
+import test_tabs { BrowserTab, css, in_row, open_tab, role }
+import ./code { from_code }
+import ./face { Face }
+import ./looking { settle }
+import ./making { color_on_pad, draw_line, open_workshop }
+import ./mend { mended }
+
+with test_tabs
+
+const bold = "Every detail is bold enough for these stripes."
+const kept = "Fine detail kept."
+
+const warning =
+  "The parts ringed in red are under 1.6 mm wide, which is too fine for these stripes."
+
+fn open_sample() -> BrowserTab {
+  tab = open_workshop()
+  tab.click("Mirror")
+  tab
+}
+
+// It's level, centered and 12 mm long, from the 0.8 mm brush.
+fn draw_whisker(tab: BrowserTab, name: Str = "first", y: F64 = 25.0) {
+  tab.type("Brush", "2")
+  draw_line(tab, name, (70.0, y), (100.0, y))
+}
+
+fn open_with_kept_whisker() -> BrowserTab {
+  tab = open_sample()
+  draw_whisker(tab)
+  tab.click("Keep")
+  tab
+}
+
+fn notes(tab: BrowserTab) -> List<Text> { tab.texts(css(".verdict p")) }
+
+fn buttons(tab: BrowserTab) -> List<Text> { tab.texts(css(".verdict button")) }
+
+// The middle of each ring, as "x,y".
+fn rings(tab: BrowserTab) -> List<Text> {
+  List.filled_by(tab.count(css(".pad circle")), i => {
+    ring = css(".pad circle:nth-of-type({i + 1})")
+    "{tab.attribute(ring, "cx") else "none"},{tab.attribute(ring, "cy") else "none"}"
+  })
+}
+
+fn expect_kept(tab: BrowserTab) {
+  expect notes(tab) == [kept, bold] and buttons(tab) == ["Show it again"]
+  expect tab.count(css(".pad circle")) == 0 and tab.count(css(".too-fine")) == 0
+  expect color_on_pad(tab, "first", 85.0, 25.0) == "ink"
+}
+
+fn reload(tab: BrowserTab) {
+  tab.reload()
+  tab.click("Make your own")
+}
+
+fn link(tab: BrowserTab) -> Text {
+  tab.set_clipboard("")
+  tab.click("Copy a link for a friend")
+  tab.copied() else panic("a link was copied")
+}
+
+fn link_code(tab: BrowserTab) -> Text { link(tab).cut('#').1 else panic("a link has a code") }
+
+fn first_face(tab: BrowserTab) -> Face {
+  from_code(link_code(tab))?.first else panic("a link has a design")
+}
+
+// The fans' preview, in a line of pixels down across the whisker.
+fn fans_across_whisker(tab: BrowserTab) -> List<Int> {
+  settle()
+  fans = role(:img, "The first face in the fans")
+  scale = tab.bounding_box(fans).width / 680.0
+  List.filled_by(24, i => Int(tab.color_at(fans, 340.0 * scale, F64(88 + i) * scale).a))
+}
+
+test "Keep takes the rings and the red off the pad, and leaves the fans as they were" {
+  set_time_limit(120s)
+  tab = open_sample()
+  expect notes(tab) == [bold, bold] and buttons(tab).is_empty()
+  draw_whisker(tab)
+  expect notes(tab) == [warning, bold] and buttons(tab) == ["Thicken", "Keep"]
+  expect color_on_pad(tab, "first", 85.0, 25.0) == "red" and rings(tab).size == 5
+  expect tab.count(css(".too-fine")) == 1
+  fans = fans_across_whisker(tab)
+  tab.click("Keep")
+  expect_kept(tab)
+  expect fans.has(0) and fans.has(255) and fans_across_whisker(tab) == fans
+}
+
+test "a kept line outlasts a dot, Undo, Redo, a new pivot, the stage and a reload" {
+  set_time_limit(120s)
+  tab = open_with_kept_whisker()
+  tab.type("Brush", "10")
+  draw_line(tab, "first", (85.0, 75.0), (85.0, 75.0))
+  expect_kept(tab)
+  for (step, dot) in [("Undo", "paper"), ("Redo", "ink"), ("New pivot and angles", "ink")] {
+    tab.click(step)
+    expect_kept(tab)
+    expect color_on_pad(tab, "first", 85.0, 75.0) == dot
+  }
+
+  tab.click("Try it on the stage")
+  tab.click("Make your own")
+  expect_kept(tab)
+  reload(tab)
+  expect_kept(tab)
+}
+
+test "Show it again brings back the same rings for good, and Thicken then does as it did" {
+  set_time_limit(120s)
+  tab = open_sample()
+  draw_whisker(tab)
+  (before, face) = (rings(tab), first_face(tab))
+  tab.click("Keep")
+  tab.click("Show it again")
+  expect rings(tab) == before and buttons(tab) == ["Thicken", "Keep"]
+  reload(tab)
+  expect rings(tab) == before and notes(tab) == [warning, bold]
+  tab.click("Thicken")
+  expect first_face(tab) == mended(face, 8) and notes(tab) == [bold, bold]
+}
+
+fn small_sheet(tab: BrowserTab) -> Text {
+  tab.click("Print on film")
+  settle()
+  tab.click("Download SVG")
+  tab.click("Close")
+  tab.downloads().last()?.text() else panic("a sheet was downloaded")
+}
+
+test "keeping changes neither the link nor the sheet, and is no step to undo" {
+  set_time_limit(120s)
+  tab = open_sample()
+  draw_whisker(tab)
+  before = (link(tab), small_sheet(tab))
+  for button in ["Keep", "Show it again", "Keep"] {
+    tab.click(button)
+    expect (link(tab), small_sheet(tab)) == before
+  }
+
+  expect tab.downloads().size == 4
+  tab.click("Undo")
+  expect notes(tab) == [bold, bold] and color_on_pad(tab, "first", 85.0, 25.0) == "paper"
+  expect tab.is_disabled("Undo")
+}
+
+fn rub_out_whisker(tab: BrowserTab) {
+  tab.click("Erase")
+  tab.type("Brush", "10")
+  draw_line(tab, "first", (70.0, 25.0), (100.0, 25.0))
+  tab.click("Ink")
+}
+
+test "a face whose kept line is rubbed out, or that is cleared, has its usual note" {
+  set_time_limit(120s)
+  tab = open_with_kept_whisker()
+  if each(true, false) {
+    rub_out_whisker(tab)
+    expect notes(tab) == [bold, bold]
+  } else {
+    tab.click(in_row("The first face", "Clear"))
+    expect notes(tab) == ["There's nothing to hide yet. Two eyes and a mouth will do.", bold]
+  }
+
+  expect buttons(tab).is_empty()
+}
+
+test "fine detail that's drawn after Keep is ringed alone, and can be kept too" {
+  set_time_limit(120s)
+  tab = open_with_kept_whisker()
+  draw_whisker(tab, y: 90.0)
+  expect notes(tab) == [warning, bold] and buttons(tab) == ["Thicken", "Keep"]
+  expect [25.0, 90.0].map(y => color_on_pad(tab, "first", 85.0, y)) == ["ink", "red"]
+  expect rings(tab) == ["69.5,89.5", "77.5,89.5", "85.5,89.5", "93.5,89.5", "100.5,90.5"]
+  tab.click("Keep")
+  expect_kept(tab)
+  tab.click("Show it again")
+  expect [25.0, 90.0].map(y => color_on_pad(tab, "first", 85.0, y)) == ["red", "red"]
+}
+
+test "wider stripes ring a kept line until they're set back" {
+  set_time_limit(120s)
+  tab = open_with_kept_whisker()
+  for (spacing, color) in [("10", "red"), ("6", "ink"), ("8", "ink")] {
+    tab.type("Stripe spacing", spacing)
+    expect color_on_pad(tab, "first", 85.0, 25.0) == color
+  }
+
+  expect_kept(tab)
+}
+
+test "a drawing that was saved with nothing beside it opens with nothing kept" {
+  set_time_limit(120s)
+  tab = open_with_kept_whisker()
+  (other, is_current) = (open_tab("/", browser: "restarted"), each(true, false))
+  for key in tab.stored_keys(:unsent) {
+    if is_current or key == "design" { other.store(:unsent, key, tab.stored(:unsent, key)) }
+  }
+
+  reload(other)
+  expect notes(other) == [if is_current { kept } else { warning }, bold]
+}
+
+test "a line can be kept when storage is full" {
+  set_time_limit(120s)
+  tab = open_sample()
+  tab.set_storage_full(true)
+  draw_whisker(tab)
+  tab.click("Keep")
+  draw_line(tab, "first", (50.0, 90.0), (50.0, 90.0))
+  tab.click("Undo")
+  expect_kept(tab)
+}
+
+fn expect_inside_note(tab: BrowserTab, button: Str) {
+  (note, box) = (tab.bounding_box(css(".easel:first-child .verdict")), tab.bounding_box(button))
+  expect note.x <= box.x and box.x + box.width <= note.x + note.width
+  expect note.y <= box.y and box.y + box.height <= note.y + note.height
+  expect not tab.overflows_horizontally(button) and not tab.overflows_horizontally(css("html"))
+}
+
+test "all three buttons fit the note on a phone, and work by keyboard" {
+  set_time_limit(120s)
+  tab = open_sample()
+  tab.resize(390, 1400)
+  draw_whisker(tab)
+  for button in ["Thicken", "Keep"] { expect_inside_note(tab, button) }
+  tab.focus(css(".easel:first-child .keys"))
+  for key in ["tab", "tab", "enter"] { tab.press(key) }
+  expect_kept(tab)
+  expect_inside_note(tab, "Show it again")
+  expect tab.is_focused("Show it again")
+  tab.press("space")
+  expect notes(tab) == [warning, bold] and tab.is_focused("Keep")
+  for key in ["shift+tab", "enter"] { tab.press(key) }
+  expect notes(tab) == [bold, bold]
+}
