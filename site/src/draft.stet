@@ -27,9 +27,12 @@ type Stroke { pointer: Int, expression: Expression, face: Face, last: Point }
 // otherwise be saved over.
 type SavedCode = Text where it.is_empty() or from_code(it) is not none
 
+// A step remembers what was kept, so that a detail that Undo brings back comes back kept.
+type Step { code: Text, keeps: Keeps }
+
 pub var brush = Brush {}
 var stroke: Stroke? = none
-var history = undo.History<Text>.new(max_steps: 200)
+var history = undo.History<Step>.new(max_steps: 200)
 
 // Only this area outlasts a crash. Earlier versions of the page saved in the usual one.
 live saved =
@@ -90,26 +93,31 @@ pub fn set_face(expression: Expression, face: Face) {
 pub fn set_design(next: Design) {
   @stroke = none
   if next == @design { return }
-  @history.record(@saved_code)
-  save(to_code(next))
+  @history.record(current_step())
+  save(to_code(next), Keeps.nothing())
 }
 
-fn save(code: Str) {
+fn current_step() -> Step { Step { code: @saved_code, keeps: @keeps.value } }
+
+fn save(code: Str, kept_earlier: Keeps) {
   // allow(slow-guard): reading a code back takes little time, and nothing unreadable gets saved.
   @saved.set(code)
+  var next = copy @keeps.value
+  next.follow(@design, kept_earlier)
+  if next != @keeps.value { @keeps.set(next) }
 }
 
 // In the middle of a stroke, this takes back just that stroke.
 pub fn step_back() {
   if @stroke.take() is not none { return }
-  var code = copy @saved_code
-  if @history.undo(edit code) { save(code) }
+  var step = current_step()
+  if @history.undo(edit step) { save(step.code, step.keeps) }
 }
 
 pub fn step_forward() {
   @stroke = none
-  var code = copy @saved_code
-  if @history.redo(edit code) { save(code) }
+  var step = current_step()
+  if @history.redo(edit step) { save(step.code, step.keeps) }
 }
 
 fn forget_history() {

@@ -181,6 +181,51 @@ test "fine detail that's drawn after Keep is ringed alone, and can be kept too" 
   expect [25.0, 90.0].map(y => color_on_pad(tab, "first", 85.0, y)) == ["red", "red"]
 }
 
+test "a line that's drawn where a kept one was is ringed, and Undo brings the first back kept" {
+  set_time_limit(120s)
+  tab = open_with_kept_whisker()
+  if each(true, false) {
+    rub_out_whisker(tab)
+  } else {
+    tab.click(in_row("The first face", "Clear"))
+  }
+
+  draw_whisker(tab)
+  expect notes(tab) == [warning, bold] and rings(tab).size == 5
+  for _ in 0..2 { tab.click("Undo") }
+  expect_kept(tab)
+  for step in ["Undo", "Redo"] { tab.click(step) }
+  expect_kept(tab)
+  for _ in 0..2 { tab.click("Redo") }
+  expect notes(tab) == [warning, bold] and rings(tab).size == 5
+}
+
+test "Undo and Redo take back neither Keep nor Show it again" {
+  set_time_limit(120s)
+  tab = open_sample()
+  draw_whisker(tab)
+  tab.click("New pivot and angles")
+  for step in ["Keep", "Undo"] { tab.click(step) }
+  expect_kept(tab)
+  for step in ["Redo", "Show it again", "Undo"] { tab.click(step) }
+  expect notes(tab) == [warning, bold]
+  for step in ["Keep", "Redo"] { tab.click(step) }
+  expect_kept(tab)
+}
+
+test "two tabs share what is kept, and keeping in one leaves the other its Undo" {
+  set_time_limit(120s)
+  (tab, other) = (open_sample(), open_sample())
+  draw_whisker(tab)
+  other.click("Keep")
+  expect_kept(tab)
+  tab.click("New pivot and angles")
+  expect_kept(other)
+  other.click("Show it again")
+  tab.click("Undo")
+  expect notes(tab) == [warning, bold] and notes(other) == [warning, bold]
+}
+
 test "wider stripes ring a kept line until they're set back" {
   set_time_limit(120s)
   tab = open_with_kept_whisker()

@@ -7,7 +7,8 @@ import ./face { cell_count }
 import ./kept { Kept, Pass }
 import ./secret { Expression }
 
-data Entry { code: Text = "" }
+// `showings` counts the presses of "Show it again", so that Undo can't bring back an older Keep.
+data Entry { code: Text = "", showings: Int = 0 }
 Entry is Json
 
 pub type Keeps { first: Entry = Entry {}, second: Entry = Entry {} }
@@ -29,7 +30,25 @@ pub fn Keeps.keep(edit self, expression: Expression, design: Design) {
   @entry(expression).code = packed(kept)
 }
 
-pub fn Keeps.show_again(edit self, expression: Expression) { @entry(expression).code = "" }
+pub fn Keeps.show_again(edit self, expression: Expression) {
+  @entry(expression).code = ""
+  @entry(expression).showings += 1
+}
+
+// Catches up with a change to the design. If Undo or Redo made it, `earlier` is what was kept when
+// the design was last like this.
+pub fn Keeps.follow(edit self, design: Design, earlier: Keeps) {
+  for expression in Expression.all {
+    if @entry(expression).code.is_empty() and earlier.entry(expression).code.is_empty() { continue }
+    face = design.face(expression)
+    var kept = @on(expression).left_on(face, design.spacing)
+    if earlier.entry(expression).showings == @entry(expression).showings {
+      kept = kept.joined(earlier.on(expression).left_on(face, design.spacing))
+    }
+
+    @entry(expression).code = packed(kept)
+  }
+}
 
 // Each run of like cells is two bytes, which are their pass and their number.
 fn packed(kept: Kept) -> Text {

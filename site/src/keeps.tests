@@ -51,3 +51,18 @@ test "each face has its own Keep" {
   keeps.show_again(:first)
   expect (count_kept(keeps), count_kept(keeps, expression: :second)) == (0, 64)
 }
+
+test "an earlier Keep comes back with its detail, and beside a later one, until it's shown again" {
+  (upper, lower, is_shown) = (whisker_at(24), whisker_at(90), each(true, false))
+  var keeps = Keeps.nothing()
+  keeps.keep(:first, design_of(upper))
+  earlier = copy keeps
+  keeps.follow(design_of(lower), Keeps.nothing())
+  expect count_kept(keeps) == 0
+  if is_shown { keeps.show_again(:first) }
+  keeps.keep(:first, design_of(lower))
+
+  both = Face.inked_where((x, y) => upper.is_ink(x, y) or lower.is_ink(x, y))
+  keeps.follow(design_of(both), earlier)
+  expect count_kept(keeps) == (if is_shown { 64 } else { 128 })
+}

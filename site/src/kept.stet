@@ -1,7 +1,7 @@
 // The fine detail on one face that its maker has chosen to keep. It's recorded cell by cell, so
 // that fine detail that's drawn later is still ringed.
-import ./detail { Spacing, too_fine }
-import ./face { Face, cell_count }
+import ./detail { Gauge, Spacing, too_fine }
+import ./face { Face, cell_count, cells_across }
 
 // A cell's color when it was kept, and the widest stripes that it has been kept for.
 pub data Pass { is_ink: Bool, spacing: Spacing }
@@ -30,6 +30,32 @@ pub fn Kept.with_all(self, face: Face, spacing: Spacing) -> Kept {
   standings = @standings(face, spacing)
   passes = List.filled_by(cell_count, i => {
     if standings[i] == :ringed { some(Pass { is_ink: face.cells[i], spacing }) } else { @passes[i] }
+  })
+
+  Kept { passes }
+}
+
+// What is still kept once the face has changed. A cell that has been rubbed out or made bold is
+// forgotten, or it would let off whatever is drawn there next. One that's only bold because the
+// stripes are now finer isn't.
+pub fn Kept.left_on(self, face: Face, spacing: Spacing) -> Kept {
+  gauges = List.filled_by(6, i => Gauge(6 + 2 * i))
+  passes = List.filled_by(cell_count, i => {
+    pass = try @passes[i]
+    (x, y) = (i % cells_across, i / cells_across)
+    is_left = pass.is_ink == face.cells[i]
+      and [spacing, pass.spacing].any(it => gauges[(it - 6) / 2].is_too_fine(face, x, y))
+    if is_left { some(pass) } else { none }
+  })
+
+  Kept { passes }
+}
+
+// All that either keeps, of two records for the same face.
+pub fn Kept.joined(self, other: Kept) -> Kept {
+  passes = List.filled_by(cell_count, i => {
+    (own, others) = (@passes[i], other.passes[i])
+    if (own?.spacing else 0) >= (others?.spacing else 0) { own } else { others }
   })
 
   Kept { passes }

@@ -1,4 +1,4 @@
-import ./brushing { eyes_and_mouth, ground_for, line }
+import ./brushing { dab, eyes_and_mouth, ground_for, line }
 import ./detail { too_fine }
 import ./face { Face }
 import ./geometry { point }
@@ -37,4 +37,25 @@ test "a detail is kept for finer stripes, but not for wider ones until it's kept
 test "a kept line is ringed once it's a gap" {
   face = with_whisker(Face.blank(), -24.0)
   expect rings(Kept.nothing().with_all(face, 8), face.inverted()).count(it => it) == 2 * 32
+}
+
+test "a detail that's rubbed out or made bold is forgotten, and the rest of it isn't" {
+  (is_ink, is_rubbed_out) = (each(true, false), each(true, false))
+  face = with_whisker(ground_for(is_ink), -24.0, is_ink: is_ink)
+  var changed = copy face
+  for y in 10..40 {
+    for x in 85..110 { changed.set(x, y, is_ink != is_rubbed_out) }
+  }
+
+  left = Kept.nothing().with_all(face, 8).left_on(changed, 8)
+  expect not rings(left, changed).has(true)
+  expect [75, 95].map(x => rings(left, face)[25 * 170 + x]) == [false, true]
+}
+
+test "a stroke at finer stripes doesn't forget a line that's bold enough for them" {
+  var face = Face.inked_where((x, y) => 70 <= x < 100 and 24 <= y < 27)
+  kept = Kept.nothing().with_all(face, 8)
+  expect too_fine(face, 8).has(true) and not too_fine(face, 6).has(true)
+  dab(edit face, point(0.0, 0.0), 4.0)
+  expect not rings(kept.left_on(face, 6), face).has(true)
 }
