@@ -50,10 +50,11 @@ pub live can_undo = @history.can_undo()
 pub live can_redo = @history.can_redo()
 
 // Keeping is no part of the design, so it has a slot of its own.
-live keeps = storage.slot("kept", Keeps.nothing(), area: :unsent)
+live saved_keeps = storage.slot("kept", Keeps.nothing(), area: :unsent)
+pub live keeps = @saved_keeps.value
 
-live first_standings = @keeps.value.on(:first).standings(@design.first, @design.spacing)
-live second_standings = @keeps.value.on(:second).standings(@design.second, @design.spacing)
+live first_standings = @keeps.on(:first).standings(@design.first, @design.spacing)
+live second_standings = @keeps.on(:second).standings(@design.second, @design.spacing)
 
 fn standings(expression: Expression) -> List<Standing> {
   if expression == :first { @first_standings } else { @second_standings }
@@ -71,10 +72,10 @@ pub fn standing(expression: Expression) -> Standing {
 
 pub fn keep(expression: Expression) {
   drawn = @design
-  @keeps.change(it => it.keep(expression, drawn))
+  @saved_keeps.change(it => it.keep(expression, drawn))
 }
 
-pub fn show_again(expression: Expression) { @keeps.change(it => it.show_again(expression)) }
+pub fn show_again(expression: Expression) { @saved_keeps.change(it => it.show_again(expression)) }
 
 pub fn face_on_pad(expression: Expression) -> Face {
   if @stroke is some(stroke) and stroke.expression == expression { return stroke.face }
@@ -97,14 +98,14 @@ pub fn set_design(next: Design) {
   save(to_code(next), Keeps.nothing())
 }
 
-fn current_step() -> Step { Step { code: @saved_code, keeps: @keeps.value } }
+fn current_step() -> Step { Step { code: @saved_code, keeps: @keeps } }
 
 fn save(code: Str, kept_earlier: Keeps) {
   // allow(slow-guard): reading a code back takes little time, and nothing unreadable gets saved.
   @saved.set(code)
-  var next = copy @keeps.value
+  var next = copy @keeps
   next.follow(@design, kept_earlier)
-  if next != @keeps.value { @keeps.set(next) }
+  if next != @keeps { @saved_keeps.set(next) }
 }
 
 // In the middle of a stroke, this takes back just that stroke.

@@ -23,7 +23,7 @@ pub view Finishing(on.play) {
     </button>
   </div>
   if @is_printing {
-    <PrintDialog bill={:own(draft.design)} on.close={@is_printing = false}/>
+    <PrintDialog bill={:own(draft.design)} keeps={draft.keeps} on.close={@is_printing = false}/>
   }
 }
 

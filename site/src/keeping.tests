@@ -147,6 +147,53 @@ test "keeping changes neither the link nor the sheet, and is no step to undo" {
   expect tab.is_disabled("Undo")
 }
 
+fn print_warnings(tab: BrowserTab, button: Str = "Print on film") -> List<Text> {
+  tab.click(button)
+  warnings = tab.texts(css("dialog .alert"))
+  tab.click("Large")
+  expect tab.texts(css("dialog .alert")) == warnings
+  tab.click("Close")
+  warnings
+}
+
+fn print_warning(name: Str) -> Text {
+  "Some of the {name} face is too fine for the stripes, and may be lost."
+}
+
+test "Print on film mentions just the faces that are ringed, at both sizes" {
+  set_time_limit(120s)
+  tab = open_sample()
+  draw_whisker(tab)
+  draw_whisker(tab, name: "second", y: 12.0)
+  tab.click(in_row("The first face", "Keep"))
+  expect notes(tab) == [kept, warning] and color_on_pad(tab, "second", 85.0, 12.0) == "red"
+  expect print_warnings(tab) == [print_warning("second")]
+  tab.click("Keep")
+  expect notes(tab) == [kept, kept] and print_warnings(tab).is_empty()
+  draw_whisker(tab, y: 90.0)
+  expect print_warnings(tab) == [print_warning("first")]
+}
+
+test "Print this pair warns of a kept line, in a friend's pair or the maker's own" {
+  set_time_limit(120s)
+  (tab, pair) = (open_with_kept_whisker(), each("A friend's pair", "Your pair"))
+  if pair == "Your pair" {
+    tab.click("Try it on the stage")
+  } else {
+    tab.visit("/#{link_code(tab)}")
+  }
+
+  expect tab.attribute(pair, "aria-pressed") == "true"
+  for offer in ["Mark the pivot", "Pin it for me", "Find a face for me", "Find a face for me"] {
+    tab.click(offer)
+    settle()
+  }
+
+  expect print_warnings(tab, button: "Print this pair") == [print_warning("first")]
+  tab.click("Make your own")
+  expect_kept(tab)
+}
+
 fn rub_out_whisker(tab: BrowserTab) {
   tab.click("Erase")
   tab.type("Brush", "10")

@@ -4,7 +4,8 @@ import worker
 import widgets/dialog
 import ./bill { Bill }
 import ./design { Design }
-import ./detail { Spacing, too_fine }
+import ./detail { Spacing }
+import ./keeps { Keeps }
 import ./outlines { Outlines, outlines_of }
 import ./print_size { PrintSize }
 import ./secret { Expression }
@@ -12,7 +13,7 @@ import ./sheet { Sheet }
 import ./tag { tag_of }
 import ./wording { exact_millimeters }
 
-pub view PrintDialog(bill: Bill, on.close) {
+pub view PrintDialog(bill: Bill, keeps: Keeps, on.close) {
   var size = PrintSize.small
   var outlines: Outlines? = none
   live design = bill.design()
@@ -51,7 +52,7 @@ pub view PrintDialog(bill: Bill, on.close) {
           }
         </div>
         <Figures size={@size} spacing={@design.spacing}/>
-        <Advice design={@design}/>
+        <Advice design={@design} keeps={keeps}/>
         <div class="row">
           <button class="primary" disabled={@outlines is none} on.click={Window.print()}>
             "Print"
@@ -85,9 +86,9 @@ view Figures(size: PrintSize, spacing: Spacing) {
   </dl>
 }
 
-view Advice(design: Design) {
+view Advice(design: Design, keeps: Keeps) {
   for expression in Expression.all {
-    if too_fine(design.face(expression), design.spacing).has(true) {
+    if keeps.on(expression).standings(design.face(expression), design.spacing).has(:ringed) {
       <p class="alert warning">
         "Some of the {expression.name} face is too fine for the stripes, and may be lost."
       </p>
