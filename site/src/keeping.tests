@@ -273,6 +273,17 @@ test "two tabs share what is kept, and keeping in one leaves the other its Undo"
   expect notes(tab) == [warning, bold] and notes(other) == [warning, bold]
 }
 
+test "Thicken mends a later line, and leaves a kept one thin and kept" {
+  set_time_limit(120s)
+  tab = open_with_kept_whisker()
+  draw_whisker(tab, y: 90.0)
+  tab.click("Thicken")
+  expect_kept(tab)
+  face = first_face(tab)
+  depths = [20, 85].map(top => List.filled_by(10, i => face.is_ink(85, top + i)).count(it => it))
+  expect depths == [2, 4]
+}
+
 test "wider stripes ring a kept line until they're set back" {
   set_time_limit(120s)
   tab = open_with_kept_whisker()

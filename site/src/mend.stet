@@ -1,34 +1,59 @@
 // Thickens the parts of a drawing that are too fine for the stripes.
 import ./detail { Gauge, NibWidth, Spacing }
-import ./face { Face, cells_across, is_in_disc, is_on_pad }
-import ./patches { marks_clear_of, touches }
+import ./face { Face, cell_count, cells_across, is_in_disc, is_on_pad }
+import ./kept { Kept }
+import ./patches { cells_around, marks_clear_of, touches }
 
 // The cells that the nib covers, at one place.
 type Stamp = List<(Int, Int)>
 
-pub fn mended(take face: Face, spacing: Spacing) -> Face {
-  gauge = Gauge(spacing)
-  spared = area_to_spare(face, gauge)
-  careful = thickened(face, gauge, spared)
+// Says which cells are ringed, as the face changes.
+type Judge { gauge: Gauge, kept: Kept, spacing: Spacing }
 
-  // If a detail was too hemmed in to grow or go, a mark has to give way to clear the warning.
-  if gauge.too_fine(careful).has(true) { thickened(careful, gauge, Face.blank()) } else { careful }
+fn Judge.is_kept(self, face: Face, x: Int, y: Int) -> Bool {
+  @kept.covers(face, @spacing, y * cells_across + x)
+}
+
+fn Judge.is_ringed(self, face: Face, x: Int, y: Int) -> Bool {
+  not @is_kept(face, x, y) and @gauge.is_too_fine(face, x, y)
+}
+
+fn Judge.ringed(self, face: Face) -> List<Bool> {
+  List.filled_by(cell_count, i => @is_ringed(face, i % cells_across, i / cells_across))
+}
+
+pub fn mended(take face: Face, spacing: Spacing, kept: Kept = Kept.nothing()) -> Face {
+  judge = Judge { gauge: Gauge(spacing), kept, spacing }
+  ringed = Face { cells: judge.ringed(face) }
+  kept_area = Face.inked_where((x, y) => judge.is_kept(face, x, y))
+  var untouched = area_to_spare(face, ringed, judge.gauge.width)
+  make_room(edit face, edit untouched, kept_area, ringed, judge.gauge.width)
+
+  // If a detail was too hemmed in to grow or go, a mark has to give way to clear the warning. What
+  // was kept is the last to do so.
+  for spared in [untouched, kept_area, Face.blank()] {
+    face = thickened(face, judge, spared)
+    if not judge.ringed(face).has(true) { break }
+  }
+
+  face
 }
 
 // This rounds off ragged edges as well, and spares no mark.
 pub fn smoothed(take face: Face, spacing: Spacing) -> Face {
-  thickened(face, Gauge.strict(spacing), Face.blank())
+  judge = Judge { gauge: Gauge.strict(spacing), kept: Kept.nothing(), spacing }
+  thickened(face, judge, Face.blank())
 }
 
 // Each mark that has no ring is spared. So is the room that the nib has around it, since a gap that
 // was pinched there would be filled in.
-fn area_to_spare(face: Face, gauge: Gauge) -> Face {
-  marks = marks_clear_of(face, Face { cells: gauge.too_fine(face) })
+fn area_to_spare(face: Face, ringed: Face, width: NibWidth) -> Face {
+  marks = marks_clear_of(face, ringed)
   var spared = copy marks
   for y in 0..cells_across {
     for x in 0..cells_across {
       if marks.is_ink(x, y) or not touches(marks, x, y) { continue }
-      for stamp in stamps_over(gauge.width, x, y) {
+      for stamp in stamps_over(width, x, y) {
         if stamp.all(cell => face.is_ink(cell.0, cell.1) == face.is_ink(x, y)) {
           paint(edit spared, stamp, true)
         }
@@ -39,28 +64,54 @@ fn area_to_spare(face: Face, gauge: Gauge) -> Face {
   spared
 }
 
-fn thickened(take face: Face, gauge: Gauge, take spared: Face) -> Face {
+// Spares what was kept, and clears a nib's width around it of ringed detail, which would otherwise
+// be run together with it. That stops short of where a ringed line meets it, so as not to cut that.
+fn make_room(edit face: Face, edit spared: Face, kept_area: Face, ringed: Face, width: NibWidth) {
+  joints = Face.inked_where((x, y) => {
+    kept_area.is_ink(x, y)
+      and cells_around(x, y, 1)
+        .any(it => ringed.is_ink(it.0, it.1) and face.is_ink(it.0, it.1) == face.is_ink(x, y))
+  })
+
+  for y in 0..cells_across {
+    for x in 0..cells_across {
+      if not kept_area.is_ink(x, y) { continue }
+      spared.set(x, y, true)
+      if cells_around(x, y, width).any(it => joints.is_ink(it.0, it.1)) { continue }
+      is_ink = face.is_ink(x, y)
+      for (across, down) in cells_around(x, y, width) {
+        if ringed.is_ink(across, down) and not spared.is_ink(across, down) {
+          face.set(across, down, not is_ink)
+        }
+
+        if face.is_ink(across, down) != is_ink { spared.set(across, down, true) }
+      }
+    }
+  }
+}
+
+fn thickened(take face: Face, judge: Judge, take spared: Face) -> Face {
   // Gaps go first, so that a light line on a dark mask is widened and not filled in.
-  for is_ink in [false, true] { widen_all(edit face, gauge, edit spared, is_ink) }
+  for is_ink in [false, true] { widen_all(edit face, judge, edit spared, is_ink) }
 
   // Widening one detail can pinch the next. From here on ink is only added, or else rubbed out for
   // good, so this has to end.
   loop {
     before = copy face
-    for i, is_fine in gauge.too_fine(face) {
-      if is_fine { face.set(i % cells_across, i / cells_across, true) }
+    for i, is_ringed in judge.ringed(face) {
+      if is_ringed { face.set(i % cells_across, i / cells_across, true) }
     }
 
-    widen_all(edit face, gauge, edit spared, true)
+    widen_all(edit face, judge, edit spared, true)
     if face == before { return face }
   }
 }
 
-fn widen_all(edit face: Face, gauge: Gauge, edit spared: Face, is_ink: Bool) {
+fn widen_all(edit face: Face, judge: Judge, edit spared: Face, is_ink: Bool) {
   for y in 0..cells_across {
     for x in 0..cells_across {
-      if face.is_ink(x, y) == is_ink and gauge.is_too_fine(face, x, y) {
-        widen(edit face, gauge.width, edit spared, x, y)
+      if face.is_ink(x, y) == is_ink and judge.is_ringed(face, x, y) {
+        widen(edit face, judge.gauge.width, edit spared, x, y)
       }
     }
   }

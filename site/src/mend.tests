@@ -2,6 +2,7 @@ import ./brushing { dab, eyes_and_mouth, ground_for, line }
 import ./detail { too_fine }
 import ./face { Face }
 import ./geometry { point }
+import ./kept { Kept }
 
 test "a thin line or gap is widened to two stripes, and no further" {
   is_ink = each(true, false)
@@ -62,14 +63,124 @@ test "a hole gives way by a cell if its wall at the pad's rim can't be mended ot
 
 data Scribble { from: (u8, u8), to: (u8, u8), width: u8, is_ink: Bool }
 
-test "any scribble can be mended" (scribbles: List<Scribble>, coarseness: u8) {
-  set_time_limit(120s)
-  spacing = 6 + 2 * Int(coarseness % 6)
-  var face = Face.blank()
+fn scribbled(take face: Face, scribbles: [Scribble]) -> Face {
   for it in scribbles {
     (from, to) = (point(F64(it.from.0), F64(it.from.1)), point(F64(it.to.0), F64(it.to.1)))
     face.stroke(from, to, F64(1 + it.width % 16), it.is_ink)
   }
 
+  face
+}
+
+test "any scribble can be mended" (scribbles: List<Scribble>, coarseness: u8) {
+  set_time_limit(120s)
+  (face, spacing) = (scribbled(Face.blank(), scribbles), 6 + 2 * Int(coarseness % 6))
   expect not too_fine(mended(face, spacing), spacing).has(true)
+}
+
+// Six whiskers from the 1.2 mm brush, whose roots are close together on either side of a nose.
+fn cat(is_ink: Bool) -> Face {
+  var face = ground_for(is_ink)
+  dab(edit face, point(0.0, 0.0), 8.0, is_ink: is_ink)
+  for side in [-1.0, 1.0] {
+    for tilt in [-1.0, 0.0, 1.0] {
+      (root, tip) = (point(3.0 * side, 2.0 * tilt + 0.2), point(22.0 * side, 6.0 * tilt + 0.2))
+      line(edit face, root, tip, 1.2, is_ink: is_ink)
+    }
+  }
+
+  face
+}
+
+fn is_cleared(face: Face, spacing: Spacing, kept: Kept) -> Bool {
+  not kept.left_on(face, spacing).standings(face, spacing).has(:ringed)
+}
+
+test "kept whiskers are exactly as they were when a later line is thickened, joined to them or not" {
+  (is_ink, start) = (each(true, false), each(3.0, 12.0))
+  var face = cat(is_ink)
+  kept = Kept.nothing().with_all(face, 8)
+  line(edit face, point(0.0, start), point(0.0, 24.0), 0.8, is_ink: is_ink)
+  after = mended(face, 8, kept: kept)
+  expect is_cleared(after, 8, kept) and count_across(after, 130, is_ink) == 4
+  expect changes_outside(after, cat(is_ink), 80, 90) == 0
+  expect changes_outside(mended(face, 8), cat(is_ink), 80, 90) > 100
+}
+
+fn count_across(face: Face, y: Int, is_ink: Bool) -> Int {
+  List.filled_by(30, i => face.is_ink(70 + i, y)).count(it => it == is_ink)
+}
+
+// Counts the cells that differ, other than in some columns.
+fn changes_outside(face: Face, other: Face, left: Int, right: Int) -> Int {
+  changed =
+    Face.inked_where((x, y) => not (left <= x < right) and face.is_ink(x, y) != other.is_ink(x, y))
+  changed.cells.count(it => it)
+}
+
+test "a thin line grows away from a kept one beside it, though both hang from the same bar" {
+  (side, is_ink) = (each(-1, 1), each(true, false))
+  var face = ground_for(is_ink)
+  line(edit face, point(-8.0, -8.0), point(8.0, -8.0), 4.0, is_ink: is_ink)
+  line(edit face, point(2.4 * F64(side), -8.0), point(2.4 * F64(side), 8.0), 0.8, is_ink: is_ink)
+  kept = Kept.nothing().with_all(face, 8)
+  line(edit face, point(0.0, -8.0), point(0.0, 8.0), 0.8, is_ink: is_ink)
+  expect middle_row(mended(face, 8, kept: kept), side, is_ink) == "..####....##.........."
+}
+
+test "a thin line that crowds a kept one moves off or goes, and isn't run together with it" {
+  (gap, side, is_ink) = (each(1..=3), each(-1, 1), each(true, false))
+  var face = ground_for(is_ink)
+  line(edit face, point(0.0, -8.0), point(0.0, 8.0), 0.8, is_ink: is_ink)
+  (kept, x) = (Kept.nothing().with_all(face, 8), 0.4 * F64(side * (gap + 2)))
+  line(edit face, point(x, -6.0), point(x, 6.0), 0.8, is_ink: is_ink)
+  expect middle_row(mended(face, 8, kept: kept), side, is_ink)
+    == (if gap == 3 { "....##....####........" } else { "....##................" })
+}
+
+// The crossing's own corners are ringed gaps, and widening those may notch the later line.
+test "a line that crosses a kept one is thickened on both sides, and leaves that one whole" {
+  (slant, is_ink) = (each(0, 1), each(true, false))
+  var face = ground_for(is_ink)
+  line(edit face, point(0.0, -16.0), point(0.0, 16.0), 0.8, is_ink: is_ink)
+  (kept, end) = (Kept.nothing().with_all(face, 8), point(12.0, 12.0 * F64(slant)))
+  line(edit face, end.times(-1.0), end, 0.8, is_ink: is_ink)
+  after = mended(face, 8, kept: kept)
+  expect is_cleared(after, 8, kept)
+  expect every y in 45..125 {
+    after.is_ink(84, y) == is_ink and after.is_ink(85, y) == is_ink
+  }
+
+  expect every i in -28..28 {
+    i.abs() < 10 or after.is_ink(85 + i, 85 + slant * i) == is_ink
+  }
+
+  expect [50, 120].map(y => count_across(after, y, is_ink)) == [2, 2]
+}
+
+test "a line that carries on from a kept one is thickened, and stays joined to it" {
+  is_ink = each(true, false)
+  var face = ground_for(is_ink)
+  line(edit face, point(0.0, -12.0), point(0.0, 0.0), 0.8, is_ink: is_ink)
+  kept = Kept.nothing().with_all(face, 8)
+  line(edit face, point(0.0, 0.0), point(0.0, 12.0), 0.8, is_ink: is_ink)
+  after = mended(face, 8, kept: kept)
+  expect every y in 55..115 {
+    after.is_ink(84, y) == is_ink and after.is_ink(85, y) == is_ink
+  }
+
+  expect [60, 80, 92, 110].map(y => count_across(after, y, is_ink)) == [2, 2, 4, 4]
+}
+
+test "any scribble over a kept one can be mended" (
+  earlier: List<Scribble>,
+  later: List<Scribble>,
+  coarseness: u8,
+) {
+  set_time_limit(120s)
+  spacing = 6 + 2 * Int(coarseness % 6)
+  before = scribbled(cat(coarseness < 128), earlier)
+  face = scribbled(before, later)
+  kept = Kept.nothing().with_all(before, spacing).left_on(face, spacing)
+  expect is_cleared(mended(face, spacing, kept: kept), spacing, kept)
 }

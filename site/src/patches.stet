@@ -7,6 +7,12 @@ pub fn touches(area: Face, x: Int, y: Int) -> Bool {
   steps.any(step => area.is_ink(x + step.0, y + step.1))
 }
 
+// The square of cells that are within `reach` of this one, both across and down.
+pub fn cells_around(x: Int, y: Int, reach: Int) -> List<(Int, Int)> {
+  width = 2 * reach + 1
+  List.filled_by(width * width, i => (x - reach + i % width, y - reach + i / width))
+}
+
 // The area of all the marks that don't touch `ringed`. A mark is a connected patch of either color,
 // other than the paper that runs off the pad.
 pub fn marks_clear_of(face: Face, ringed: Face) -> Face {

@@ -33,7 +33,8 @@ pub view Verdict(expression: Expression) {
   live finest = millimeters(F64(2 * draft.design.spacing))
 
   fn thicken() {
-    draft.set_face(expression, mended(draft.design.face(expression), draft.design.spacing))
+    (face, kept) = (draft.design.face(expression), draft.keeps.on(expression))
+    draft.set_face(expression, mended(face, draft.design.spacing, kept: kept))
   }
 
   // Each of these two buttons takes the other's place, and so hands it the focus.
