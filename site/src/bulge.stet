@@ -19,7 +19,11 @@ pub type Position = Int where 0 <= it < cells_across
 // `inside` is a round dot whose edge runs through the cell, and `outside` is what lies just beyond
 // that edge. Without `outside`, a bulge would also fit the mouth of a narrow gap. `nib_corner`
 // is where the nib's top left corner goes, for it to lie wholly in the dot.
-pub type Bulge { inside: List<Offset>, outside: List<Offset>, pub readonly nib_corner: Offset }
+pub type Bulge {
+  pub readonly inside: List<Offset>,
+  pub readonly outside: List<Offset>,
+  pub readonly nib_corner: Offset,
+}
 
 pub fn bulges_for(nib_width: Int) -> List<Bulge> {
   List.filled_by(directions, i => bulge_toward(polar(1.0, F64(i * 360 / directions)), nib_width))

@@ -7,6 +7,7 @@
 import ./bulge { Bulge, Position, bulges_for }
 import ./face { Face, cell_count, cells_across, dots_per_cell, is_in_disc }
 
+part far_strokes
 part thin_lines
 
 // The distance from one stripe to the next, in dots.

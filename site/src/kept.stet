@@ -19,6 +19,19 @@ pub fn Kept.covers(self, face: Face, spacing: Spacing, cell: Int) -> Bool {
 }
 
 pub fn Kept.standings(self, face: Face, spacing: Spacing) -> List<Standing> {
+  claim result.size == cell_count
+  claim every i in 0..cell_count { (result[i] != :bold) == too_fine(face, spacing)[i] }
+
+  // A cell that's too fine goes without a ring just if it was kept in this color, for stripes at
+  // least this wide.
+  claim every i in 0..cell_count {
+    result[i] == :bold
+      or (result[i] == :kept) == match @passes[i] {
+        some(pass) => pass.is_ink == face.cells[i] and pass.spacing >= spacing
+        none => false
+      }
+  }
+
   fine = too_fine(face, spacing)
   List.filled_by(cell_count, i => {
     if not fine[i] { :bold } else if @covers(face, spacing, i) { :kept } else { :ringed }
@@ -27,6 +40,11 @@ pub fn Kept.standings(self, face: Face, spacing: Spacing) -> List<Standing> {
 
 // Keeps all that is ringed as well.
 pub fn Kept.with_all(self, face: Face, spacing: Spacing) -> Kept {
+  claim every i in 0..cell_count { result.standings(face, spacing)[i] != :ringed }
+  claim every i in 0..cell_count {
+    @standings(face, spacing)[i] == :ringed or result.passes[i] == @passes[i]
+  }
+
   standings = @standings(face, spacing)
   passes = List.filled_by(cell_count, i => {
     if standings[i] == :ringed { some(Pass { is_ink: face.cells[i], spacing }) } else { @passes[i] }
@@ -39,24 +57,68 @@ pub fn Kept.with_all(self, face: Face, spacing: Spacing) -> Kept {
 // forgotten, or it would let off whatever is drawn there next. One that's only bold because the
 // stripes are now finer isn't.
 pub fn Kept.left_on(self, face: Face, spacing: Spacing) -> Kept {
+  claim every i in 0..cell_count {
+    result.passes[i] == (if is_left(@passes[i], face, spacing, i) { @passes[i] } else { none })
+  }
+
   gauges = List.filled_by(6, i => Gauge(6 + 2 * i))
   passes = List.filled_by(cell_count, i => {
     pass = try @passes[i]
     (x, y) = (i % cells_across, i / cells_across)
-    is_left = pass.is_ink == face.cells[i]
+    is_there = pass.is_ink == face.cells[i]
       and [spacing, pass.spacing].any(it => gauges[(it - 6) / 2].is_too_fine(face, x, y))
-    if is_left { some(pass) } else { none }
+    if is_there { some(pass) } else { none }
   })
 
   Kept { passes }
 }
 
+spec fn is_left(found: Pass?, face: Face, spacing: Spacing, cell: Int) -> Bool {
+  found is some(pass)
+    and pass.is_ink == face.cells[cell]
+    and (too_fine(face, spacing)[cell] or too_fine(face, pass.spacing)[cell])
+}
+
 // All that either keeps, of two records for the same face.
 pub fn Kept.joined(self, other: Kept) -> Kept {
+  claim every i in 0..cell_count {
+    result.passes[i] == @passes[i] or result.passes[i] == other.passes[i]
+  }
+
   passes = List.filled_by(cell_count, i => {
     (own, others) = (@passes[i], other.passes[i])
     if (own?.spacing else 0) >= (others?.spacing else 0) { own } else { others }
   })
 
   Kept { passes }
+}
+
+// From the maker's side: whatever is done to the rest of the face, by a stroke or by Undo or Redo,
+// a kept cell that's still the same color isn't ringed. `earlier` is what Undo or Redo remembers.
+pub proof fn kept_stays_kept(
+  kept: Kept,
+  earlier: Kept,
+  before: Face,
+  after: Face,
+  spacing: Spacing,
+  cell: Int,
+) {
+  require 0 <= cell < cell_count
+  require kept.standings(before, spacing)[cell] == :kept and after.cells[cell] == before.cells[cell]
+
+  spec left = kept.left_on(after, spacing)
+
+  claim left.standings(after, spacing)[cell] != :ringed
+  claim left.joined(earlier.left_on(after, spacing)).standings(after, spacing)[cell] != :ringed
+}
+
+// Nor does keeping one detail hide the next: a cell that was bold when Keep was pressed is ringed
+// if it's too fine later.
+pub proof fn later_detail_is_ringed(before: Face, after: Face, spacing: Spacing, cell: Int) {
+  require 0 <= cell < cell_count
+  require not too_fine(before, spacing)[cell] and too_fine(after, spacing)[cell]
+
+  spec kept = Kept.nothing().with_all(before, spacing).left_on(after, spacing)
+
+  claim kept.standings(after, spacing)[cell] == :ringed
 }
