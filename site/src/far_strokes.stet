@@ -59,12 +59,9 @@ pub proof fn stays_bold(before: Face, after: Face, spacing: Spacing, x: Position
     nib_still_fits(before, after, width, x, y, x - across, y - down, before.is_ink(x, y))
   }
 
-  prove not has_room(before, width, x, y) or has_room(after, width, x, y)
   prove every bulge in gauge.bulges { bulge.fits(before, x, y) == bulge.fits(after, x, y) } by {
     fits_alike(bulge, before, after, x, y)
   }
-
-  prove is_bold(after, gauge, x, y)
 }
 
 proof fn fits_alike(bulge: Bulge, before: Face, after: Face, x: Position, y: Position) {
@@ -72,7 +69,6 @@ proof fn fits_alike(bulge: Bulge, before: Face, after: Face, x: Position, y: Pos
 
   claim bulge.fits(before, x, y) == bulge.fits(after, x, y)
 
-  is_alike(before, after, x, y, x, y)
   prove every it in bulge.inside + bulge.outside {
     before.is_ink(x + it.across, y + it.down) == after.is_ink(x + it.across, y + it.down)
   } by {
