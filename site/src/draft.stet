@@ -101,10 +101,11 @@ pub fn set_design(next: Design) {
 fn current_step() -> Step { Step { code: @saved_code, keeps: @keeps } }
 
 fn save(code: Str, kept_earlier: Keeps) {
+  before = copy @design
   // allow(slow-guard): reading a code back takes little time, and nothing unreadable gets saved.
   @saved.set(code)
   var next = copy @keeps
-  next.follow(@design, kept_earlier)
+  next.follow(before, @design, kept_earlier)
   if next != @keeps { @saved_keeps.set(next) }
 }
 

@@ -37,10 +37,11 @@ pub fn Keeps.show_again(edit self, expression: Expression) {
 
 // Catches up with a change to the design. If Undo or Redo made it, `earlier` is what was kept when
 // the design was last like this.
-pub fn Keeps.follow(edit self, design: Design, earlier: Keeps) {
+pub fn Keeps.follow(edit self, before: Design, design: Design, earlier: Keeps) {
   for expression in Expression.all {
     if @entry(expression).code.is_empty() and earlier.entry(expression).code.is_empty() { continue }
     face = design.face(expression)
+    if face == before.face(expression) { continue }
     var kept = @on(expression).left_on(face, design.spacing)
     if earlier.entry(expression).showings == @entry(expression).showings {
       kept = kept.joined(earlier.on(expression).left_on(face, design.spacing))

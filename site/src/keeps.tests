@@ -57,12 +57,12 @@ test "an earlier Keep comes back with its detail, and beside a later one, until 
   var keeps = Keeps.nothing()
   keeps.keep(:first, design_of(upper))
   earlier = copy keeps
-  keeps.follow(design_of(lower), Keeps.nothing())
+  keeps.follow(design_of(upper), design_of(lower), Keeps.nothing())
   expect count_kept(keeps) == 0
   if is_shown { keeps.show_again(:first) }
   keeps.keep(:first, design_of(lower))
 
   both = Face.inked_where((x, y) => upper.is_ink(x, y) or lower.is_ink(x, y))
-  keeps.follow(design_of(both), earlier)
+  keeps.follow(design_of(lower), design_of(both), earlier)
   expect count_kept(keeps) == (if is_shown { 64 } else { 128 })
 }
