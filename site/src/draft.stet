@@ -102,6 +102,7 @@ fn current_step() -> Step { Step { code: @saved_code, keeps: @keeps } }
 
 fn save(code: Str, kept_earlier: Keeps) {
   before = copy @design
+
   // allow(slow-guard): reading a code back takes little time, and nothing unreadable gets saved.
   @saved.set(code)
   var next = copy @keeps
