@@ -54,3 +54,66 @@ Mirror is off and the stripes are 0.8 mm, unless a step says otherwise.
   into. A test asks for this, but README.md only has a line go where it has no room.
 - **Should "Invert", pressed twice, forget what was kept?** The drawing is as it was, but the rings
   are back. Undo, pressed twice, does bring it back kept.
+
+## 2027-01-08, a second look, at 1accb18
+
+I drove the built page in Chromium, in places that the review above left. I tried "Thicken" with
+nothing kept, on inked and carved faces, and phones, high contrast and README.md's gap about dots.
+Phones and touches were emulated. Bugs 1 to 3 weren't tried again, and the code hasn't changed since.
+
+I found nothing wrong with these:
+- The Demon's downloaded SVGs, laid on each other at both rim marks and both sizes, and the pages and
+  rules of PDFs printed from a phone or a dark theme.
+- One fan alone, by eye, when both faces are the same or one is blank.
+- Blocked storage, which is reported, and Back to a cached page after another tab has drawn.
+- 60 lines drawn by key, then undone and redone, and the Undo key after "Thicken".
+- 250 random touches and presses on the stage, some with two fingers or cancelled.
+
+### Bugs
+
+Places are given as above, and the stripes are 0.8 mm.
+
+**4. "Thicken" fills in a carved line that has room to grow. Half a mouth can go.**
+- Input A: Press "Carve a mask", and leave Mirror on. With the 0.8 mm brush, erase from (0, 10) to
+  (12, 8), which makes a shallow smile. Press "Thicken".
+- Input B: the same with Mirror off, erasing from (-12, 10) to (12, 8).
+- Right: one unbroken slit, 1.6 mm wide, as the same lines give in ink on a clear pad. README.md has a
+  thin line rubbed out only "wherever it has no room to grow", and the mask has no other mark.
+- Seen: in A the left half is widened, but the right half is gone, except for a dot at its tip. B
+  becomes six dashes. The note reads "Every detail is bold enough for these stripes." Undo takes it
+  back.
+- How often: of 54 lone curved smiles, carved too thin for 0.8, 1.2 or 1.6 mm stripes, 18 came out in
+  pieces. So did 6 of 12 straight slits that rise to the right. No straight slit that falls to the
+  right did, nor any of 53 inked lines and smiles.
+
+**5. With a dark high-contrast theme, the maker can't see the fans.**
+- Input: Emulate `forced-colors: active` with a dark scheme, or start Chromium with
+  `--force-high-contrast --force-dark-mode`. Choose "Make your own", and then "Print on film".
+- Right: the fans show beside each pad, and the sheet shows in the dialog. README.md says "Draw two
+  faces, and watch the real fans beside them."
+- Seen: both previews and the sheet are black on black, so their places look empty. With the flags, the
+  previews are black on nearly black. The pads still show, and the stage is dim but can be played.
+
+**6. On a phone held sideways, the stage stops the page from scrolling.**
+- Input: On a touch screen of 844 by 340 px, scroll "Find the faces" down by 200 px. Swipe up, to reach
+  the hints and buttons under the stage.
+- Right: some part of the screen that a finger can find scrolls the page.
+- Seen: the stage is 494 px tall and fills the screen. Swipes at eight places, from 8 px inside the left
+  edge to 8 px inside the right, scrolled nothing. Only those within 4 px of an edge did. The cue and
+  "How close" are also out of sight while the fans are in view.
+
+### For the owner to decide
+
+- **Should a dot that can't be seen in the fans be called bold enough?** README.md says that a dot just
+  two stripes wide "comes out faint", but that's the size that "Thicken" makes. Clear the face, make
+  0.8 mm dots at (-2, 3) and (2, 3) with Mirror off, and press "Thicken". The warning goes, and I could
+  hardly find the dots in the fans. At 1.6 mm stripes, sixteen 3.2 mm dots all pass. They're 73 to 84%
+  dark on a ground of 50%, and most look like ripples.
+- **Should every maker's pair have the same answer?** Until "New pivot and angles" is pressed, any
+  drawing has its pin 4.4 mm left and 4.1 mm down, and its faces at 15° left and 19° right. A friend who
+  gets the link can read those angles under their own "Make your own".
+- **Should the dialog say to print without background graphics?** With that option on and bug 5's
+  theme, the second Large sheet is solid black in the PDF, and the first has a black border. Chromium
+  darkens a plain page too. With the option off, both sheets are clear.
+- **Should "Make your own" fit a screen under 357 px wide?** At 320 and 344 px it's wider than the
+  screen. It fits at 360 px.
