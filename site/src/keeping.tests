@@ -341,3 +341,65 @@ test "all three buttons fit the note on a phone, and work by keyboard" {
   for key in ["shift+tab", "enter"] { tab.press(key) }
   expect notes(tab) == [bold, bold]
 }
+
+// The first face is cleared, or else a blank mask, in which case the brush erases.
+fn open_ground(is_ink: Bool) -> BrowserTab {
+  tab = open_sample()
+  tab.click(in_row("The first face", if is_ink { "Clear" } else { "Carve a mask" }))
+  tab
+}
+
+// A level line from one side of the pad's middle to the other.
+fn draw_level(tab: BrowserTab, is_ink: Bool, brush: Int, y: F64, reach: F64) {
+  tab.click(if is_ink { "Ink" } else { "Erase" })
+  tab.type("Brush", "{brush}")
+  draw_line(tab, "first", (85.0 - reach, y), (85.0 + reach, y))
+}
+
+fn is_red_along(tab: BrowserTab, y: F64) -> Bool {
+  [56.0, 70.0, 85.0, 100.0, 113.0].all(x => color_on_pad(tab, "first", x, y) == "red")
+}
+
+test "a line that was kept at wider stripes is ringed once it's a hairline, until it's kept again" {
+  set_time_limit(120s)
+  tab = open_ground(true)
+  tab.type("Stripe spacing", "16")
+  draw_level(tab, true, 6, 85.0, 30.0)
+  tab.click(in_row("The first face", "Keep"))
+  tab.type("Stripe spacing", "8")
+  expect notes(tab) == [bold, bold]
+  draw_level(tab, false, 10, 88.0, 40.0)
+  expect notes(tab) == [warning, bold] and rings(tab).size == 8 and is_red_along(tab, 82.0)
+  expect print_warnings(tab) == [print_warning("first")]
+  reload(tab)
+  expect notes(tab) == [warning, bold] and rings(tab).size == 8
+  tab.click("Keep")
+  expect notes(tab) == [kept, bold] and rings(tab).is_empty()
+}
+
+test "a kept line or gap is ringed once it's narrowed, and Undo brings the wider one back kept" {
+  set_time_limit(120s)
+  is_ink = each(true, false)
+  tab = open_ground(is_ink)
+  draw_level(tab, is_ink, 3, 85.5, 30.0)
+  tab.click("Keep")
+  draw_level(tab, not is_ink, 10, 90.0, 40.0)
+  expect notes(tab) == [warning, bold] and is_red_along(tab, 84.0)
+  tab.click("Undo")
+  expect notes(tab) == [kept, bold] and rings(tab).is_empty()
+  tab.click("Redo")
+  expect notes(tab) == [warning, bold] and is_red_along(tab, 84.0)
+}
+
+test "a bold line beside a kept one rings nothing, and shortening it rings no more than its end" {
+  set_time_limit(120s)
+  tab = open_ground(true)
+  draw_level(tab, true, 3, 85.5, 30.0)
+  tab.click("Keep")
+  draw_level(tab, true, 10, 98.0, 30.0)
+  expect notes(tab) == [kept, bold]
+  tab.click("Erase")
+  draw_line(tab, "first", (115.0, 85.5), (100.0, 85.5))
+  expect color_on_pad(tab, "first", 97.0, 85.0) == "paper"
+  for x in 55..=90 by 5 { expect color_on_pad(tab, "first", F64(x), 85.0) == "ink" }
+}
