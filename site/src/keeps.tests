@@ -1,7 +1,10 @@
 import codec
 import json
+import random
+import ./brushing { ground_for }
 import ./design { Design }
-import ./face { Face, cell_count }
+import ./face { Face, cell_count, cells_across }
+import ./geometry { Pose, point }
 import ./kept { Kept, Pass }
 
 test "what is kept comes back from its code" (runs: List<(Pass?, u16)>) {
@@ -65,4 +68,38 @@ test "an earlier Keep comes back with its detail, and beside a later one, until 
   both = Face.inked_where((x, y) => upper.is_ink(x, y) or lower.is_ink(x, y))
   keeps.follow(design_of(lower), design_of(both), earlier)
   expect count_kept(keeps) == (if is_shown { 64 } else { 128 })
+}
+
+// Lengths are in cells, and the line runs along its pose's y axis.
+test "all along a kept line or gap that's shaved, what is too fine is ringed" (seed: u64) {
+  set_time_limit(120s)
+  var rng = random.new(seed)
+  for is_ink in [true, false] {
+    pose = Pose { rivet: point(85.0 + rng.float(), 85.0 + rng.float()), tilt: 360.0 * rng.float() }
+    kept_at = 6 + 2 * rng.below(6)
+    width = 2.5 + rng.float() * (F64(kept_at / 2) - 3.0)
+    var wide = ground_for(is_ink), keeps = Keeps.nothing()
+    wide.stroke(pose.to_stage(point(0.0, -30.0)), pose.to_stage(point(0.0, 30.0)), width, is_ink)
+    keeps.keep(:first, Design { ..design_of(wide), spacing: kept_at })
+
+    var thin = copy wide
+    aside = 5.0 + width / 2.0 - (1.5 + rng.float() * (width - 2.5))
+    thin.stroke(
+      pose.to_stage(point(aside, -40.0)),
+      pose.to_stage(point(aside, 40.0)),
+      10.0,
+      not is_ink,
+    )
+    spacing = 6 + 2 * rng.below(kept_at / 2 - 2)
+    keeps.follow(
+      Design { ..design_of(wide), spacing },
+      Design { ..design_of(thin), spacing },
+      Keeps.nothing(),
+    )
+
+    for i, standing in keeps.on(:first).standings(thin, spacing) {
+      at = pose.to_fan(point(F64(i % cells_across) + 0.5, F64(i / cells_across) + 0.5))
+      expect standing != :kept or at.y.abs() > 30.0
+    }
+  }
 }
