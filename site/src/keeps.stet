@@ -42,7 +42,7 @@ pub fn Keeps.follow(edit self, before: Design, design: Design, earlier: Keeps) {
     if @entry(expression).code.is_empty() and earlier.entry(expression).code.is_empty() { continue }
     face = design.face(expression)
     if face == before.face(expression) { continue }
-    var kept = @on(expression).left_on(face, design.spacing)
+    var kept = @on(expression).carried_over(before.face(expression), face, design.spacing)
     if earlier.entry(expression).showings == @entry(expression).showings {
       kept = kept.joined(earlier.on(expression).left_on(face, design.spacing))
     }

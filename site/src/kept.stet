@@ -1,7 +1,10 @@
 // The fine detail on one face that its maker has chosen to keep. It's recorded cell by cell, so
 // that fine detail that's drawn later is still ringed.
-import ./detail { Gauge, Spacing, too_fine }
+import ./detail { Gauge, Spacing, nib_width, too_fine }
 import ./face { Face, cell_count, cells_across }
+import ./widths {
+  Span, is_narrowed, is_not_narrowed_from_afar, loses_nothing_near, shrinking_is_noticed,
+}
 
 // A cell's color when it was kept, and the widest stripes that it has been kept for.
 pub data Pass { is_ink: Bool, spacing: Spacing }
@@ -53,8 +56,26 @@ pub fn Kept.with_all(self, face: Face, spacing: Spacing) -> Kept {
   Kept { passes }
 }
 
-// What is still kept once the face has changed. A cell that has been rubbed out or made bold is
-// forgotten, or it would let off whatever is drawn there next. One that's only bold because the
+// What is still kept once the face has changed. Nobody has seen a narrowed detail as thin as it now
+// is, so it's no longer kept where it was narrowed.
+pub fn Kept.carried_over(self, before: Face, after: Face, spacing: Spacing) -> Kept {
+  @without_narrowed(before, after).left_on(after, spacing)
+}
+
+fn Kept.without_narrowed(self, before: Face, after: Face) -> Kept {
+  claim every i in 0..cell_count { result.passes[i] == @unless_narrowed(before, after, i) }
+
+  Kept { passes: List.filled_by(cell_count, i => @unless_narrowed(before, after, i)) }
+}
+
+fn Kept.unless_narrowed(self, before: Face, after: Face, cell: Int) -> Pass? {
+  pass = try @passes[cell]
+  (x, y) = (cell % cells_across, cell / cells_across)
+  if is_narrowed(before, after, x, y, nib_width(pass.spacing)) { none } else { some(pass) }
+}
+
+// The part of this record that a face still bears out. A cell that has been rubbed out or made bold
+// is forgotten, or it would let off whatever is drawn there next. One that's only bold because the
 // stripes are now finer isn't.
 pub fn Kept.left_on(self, face: Face, spacing: Spacing) -> Kept {
   claim every i in 0..cell_count {
@@ -94,7 +115,8 @@ pub fn Kept.joined(self, other: Kept) -> Kept {
 }
 
 // From the maker's side: whatever is done to the rest of the face, by a stroke or by Undo or Redo,
-// a kept cell that's still the same color isn't ringed. `earlier` is what Undo or Redo remembers.
+// a kept cell isn't ringed unless something of its color is taken away within 3.2 mm of it.
+// `earlier` is what Undo or Redo remembers.
 pub proof fn kept_stays_kept(
   kept: Kept,
   earlier: Kept,
@@ -103,13 +125,42 @@ pub proof fn kept_stays_kept(
   spacing: Spacing,
   cell: Int,
 ) {
-  require 0 <= cell < cell_count
-  require kept.standings(before, spacing)[cell] == :kept and after.cells[cell] == before.cells[cell]
+  spec x = cell % cells_across
+  spec y = cell / cells_across
 
-  spec left = kept.left_on(after, spacing)
+  require 0 <= cell < cell_count and kept.standings(before, spacing)[cell] == :kept
+  require loses_nothing_near(before, after, x, y)
+
+  spec left = kept.carried_over(before, after, spacing)
 
   claim left.standings(after, spacing)[cell] != :ringed
   claim left.joined(earlier.left_on(after, spacing)).standings(after, spacing)[cell] != :ringed
+
+  if kept.passes[cell] is some(pass) {
+    is_not_narrowed_from_afar(before, after, x, y, nib_width(pass.spacing))
+  }
+}
+
+// But a line or gap that has been made thinner isn't let off.
+pub proof fn narrowed_detail_is_ringed(
+  kept: Kept,
+  before: Face,
+  after: Face,
+  spacing: Spacing,
+  cell: Int,
+  span: Span,
+) {
+  spec x = cell % cells_across
+  spec y = cell / cells_across
+
+  require 0 <= cell < cell_count and too_fine(after, spacing)[cell]
+  require span.has_shrunk(before, after, x, y) and span.high - span.low - 1 <= nib_width(spacing)
+
+  claim kept.carried_over(before, after, spacing).standings(after, spacing)[cell] == :ringed
+
+  if kept.passes[cell] is some(pass) and pass.spacing >= spacing {
+    shrinking_is_noticed(before, after, x, y, span, nib_width(pass.spacing))
+  }
 }
 
 // Nor does keeping one detail hide the next: a cell that was bold when Keep was pressed is ringed
@@ -118,7 +169,7 @@ pub proof fn later_detail_is_ringed(before: Face, after: Face, spacing: Spacing,
   require 0 <= cell < cell_count
   require not too_fine(before, spacing)[cell] and too_fine(after, spacing)[cell]
 
-  spec kept = Kept.nothing().with_all(before, spacing).left_on(after, spacing)
+  spec kept = Kept.nothing().with_all(before, spacing).carried_over(before, after, spacing)
 
   claim kept.standings(after, spacing)[cell] == :ringed
 }
