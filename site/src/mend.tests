@@ -1,8 +1,9 @@
 import ./brushing { dab, eyes_and_mouth, ground_for, line }
 import ./detail { too_fine }
-import ./face { Face }
-import ./geometry { point }
+import ./face { Face, cell_count, cells_across, is_on_pad }
+import ./geometry { Point, point }
 import ./kept { Kept }
+import ./masks { blank_mask }
 
 test "a thin line or gap is widened to two stripes, and no further" {
   is_ink = each(true, false)
@@ -59,6 +60,38 @@ test "a hole gives way by a cell if its wall at the pad's rim can't be mended ot
   after = mended(face, 12)
   expect too_fine(face, 12).has(true) and not too_fine(after, 12).has(true)
   expect after.cells.count(it => it) == face.cells.count(it => it) + 1
+}
+
+// Whether all that was drawn still has its color, and is joined up by cells of that color.
+fn is_whole(face: Face, drawn: Face, is_ink: Bool) -> Bool {
+  first = drawn.cells.find(true) else panic("something was drawn")
+  var reached = Face.blank()
+  var waiting: List<(Int, Int)> = [(first % cells_across, first / cells_across)]
+  while waiting.pop() is some((x, y)) {
+    if face.is_ink(x, y) != is_ink or reached.is_ink(x, y) or not is_on_pad(x, y) { continue }
+    reached.set(x, y, true)
+    waiting.extend([(x - 1, y), (x + 1, y), (x, y - 1), (x, y + 1)])
+  }
+
+  every i in 0..cell_count { reached.cells[i] or not drawn.cells[i] }
+}
+
+fn with_path(take face: Face, path: [Point], brush: F64, is_ink: Bool = true) -> Face {
+  for i in 1..path.size { line(edit face, path[i - 1], path[i], brush, is_ink: is_ink) }
+  face
+}
+
+test "a thin smile or slit that's carved in a mask comes out whole" {
+  path: List<Point> = match each(0..3) {
+    0 => [point(-12.0, 8.0), point(0.0, 10.0), point(12.0, 8.0)]
+    1 => [point(-12.0, 10.0), point(12.0, 8.0)]
+    else => [point(-12.0, 8.0), point(12.0, 10.0)]
+  }
+
+  spacing = each(8, 12, 16)
+  after = mended(with_path(blank_mask(), path, 0.8, is_ink: false), spacing)
+  expect is_whole(after, with_path(Face.blank(), path, 0.8), false)
+  expect not too_fine(after, spacing).has(true)
 }
 
 data Scribble { from: (u8, u8), to: (u8, u8), width: u8, is_ink: Bool }

@@ -1,4 +1,4 @@
-import test_tabs { css, role }
+import test_tabs { css, in_row, role }
 import ./looking { settle, tone_of }
 import ./making { color_on_pad, draw_line, open_empty_workshop }
 
@@ -24,6 +24,20 @@ test "a thin line is marked on its own face, until it's thickened" {
   expect color_on_pad(tab, "second", 50.0, 70.0) == "ink"
   tab.click("Undo")
   expect tab.texts(css(".verdict p")) == [empty, warning("1.6 mm")]
+}
+
+test "a thin smile that's carved in a mask is still open from tip to tip once it's thickened" {
+  set_time_limit(120s)
+  tab = open_empty_workshop()
+  tab.click(in_row("The first face", "Carve a mask"))
+  tab.type("Brush", "2")
+  draw_line(tab, "first", (85.0, 110.0), (115.0, 105.0))
+  tab.click("Thicken")
+  expect tab.texts(css(".verdict p")) == [bold, empty]
+  for i in -10..10 {
+    aside = 3.0 * F64(i)
+    expect color_on_pad(tab, "first", 85.0 + aside, (109.5 - aside.abs() / 6.0).round()) == "paper"
+  }
 }
 
 test "a line that suits fine stripes is too fine for coarse ones" {
