@@ -1,7 +1,8 @@
+import random
 import ./brushing { dab, eyes_and_mouth, ground_for, line }
 import ./detail { too_fine }
 import ./face { Face, cell_count, cells_across, is_on_pad }
-import ./geometry { Point, point }
+import ./geometry { Point, Pose, point, polar }
 import ./kept { Kept }
 import ./masks { blank_mask }
 
@@ -92,6 +93,36 @@ test "a thin smile or slit that's carved in a mask comes out whole" {
   after = mended(with_path(blank_mask(), path, 0.8, is_ink: false), spacing)
   expect is_whole(after, with_path(Face.blank(), path, 0.8), false)
   expect not too_fine(after, spacing).has(true)
+}
+
+// A stroke that meets or crosses the pad's middle makes a V or an X while Mirror is on.
+type Shape = straight | curve | vee | cross
+
+fn Shape.path(self, width: F64, height: F64) -> List<Point> {
+  (left, right) = (point(-width, height), point(width, height))
+  match self {
+    :straight => [left, right]
+    :curve => List.filled_by(13, i => point(F64(2 * i - 12), height * F64((i - 6).pow(2)) / 36.0))
+    :vee => [left, Point {}, right]
+    :cross => [left, left.times(-1.0), Point {}, right, right.times(-1.0)]
+  }
+}
+
+test "any lone thin line comes out whole, inked or carved, at any slant and spacing" (seed: u64) {
+  set_time_limit(120s)
+  var rng = random.new(seed)
+  for shape in Shape.all {
+    pose = Pose { rivet: polar(3.0 * rng.float(), 360.0 * rng.float()), tilt: 360.0 * rng.float() }
+    path =
+      shape.path(2.0 + 12.0 * rng.float(), 2.0 + 14.0 * rng.float()).map(at => pose.to_stage(at))
+    spacing = 6 + 2 * rng.below(6)
+    brush = 0.4 * F64(2 + rng.below(spacing / 2 - 2))
+    for is_ink in [true, false] {
+      after = mended(with_path(ground_for(is_ink), path, brush, is_ink: is_ink), spacing)
+      expect is_whole(after, with_path(Face.blank(), path, brush), is_ink)
+      expect not too_fine(after, spacing).has(true)
+    }
+  }
 }
 
 data Scribble { from: (u8, u8), to: (u8, u8), width: u8, is_ink: Bool }
