@@ -1,8 +1,9 @@
 // Thickens the parts of a drawing that are too fine for the stripes.
 import ./detail { Gauge, NibWidth, Spacing }
-import ./face { Face, cell_count, cells_across, is_in_disc, is_on_pad }
+import ./face { Face, cell_count, cells_across, is_on_pad }
 import ./kept { Kept }
-import ./patches { cells_around, marks_clear_of, touches }
+import ./lines { Line, lines_of }
+import ./patches { cells_around, dot, marks_clear_of, touches }
 
 // The cells that the nib covers, at one place.
 type Stamp = List<(Int, Int)>
@@ -28,6 +29,9 @@ pub fn mended(take face: Face, spacing: Spacing, kept: Kept = Kept.nothing()) ->
   kept_area = Face.inked_where((x, y) => judge.is_kept(face, x, y))
   var untouched = area_to_spare(face, ringed, judge.gauge.width)
   make_room(edit face, edit untouched, kept_area, ringed, judge.gauge.width)
+  for line in lines_of(face, Face { cells: judge.ringed(face) }, judge.gauge.width) {
+    grow(edit face, judge, edit untouched, line)
+  }
 
   // If a detail was too hemmed in to grow or go, a mark has to give way to clear the warning. What
   // was kept is the last to do so.
@@ -90,6 +94,28 @@ fn make_room(edit face: Face, edit spared: Face, kept_area: Face, ringed: Face, 
   }
 }
 
+// Widens a line until it has no ring, and spares it from then on. Otherwise the ragged edge that
+// this leaves on the ground would be widened in its turn, back into the line.
+fn grow(edit face: Face, judge: Judge, edit spared: Face, line: Line) {
+  // Widening one cell can ring another. Each stamp spares a cell that wasn't, so this has to end.
+  var is_growing = true
+  while is_growing {
+    is_growing = false
+    for (x, y) in line.cells {
+      if face.is_ink(x, y) != line.is_ink or not judge.is_ringed(face, x, y) { continue }
+      stamp = widen(edit face, judge.gauge.width, edit spared, x, y) else continue
+      paint(edit spared, stamp, true)
+      is_growing = true
+    }
+  }
+
+  for (x, y) in line.cells {
+    if face.is_ink(x, y) == line.is_ink and not judge.is_ringed(face, x, y) {
+      spared.set(x, y, true)
+    }
+  }
+}
+
 fn thickened(take face: Face, judge: Judge, take spared: Face) -> Face {
   // Gaps go first, so that a light line on a dark mask is widened and not filled in.
   for is_ink in [false, true] { widen_all(edit face, judge, edit spared, is_ink) }
@@ -111,21 +137,25 @@ fn widen_all(edit face: Face, judge: Judge, edit spared: Face, is_ink: Bool) {
   for y in 0..cells_across {
     for x in 0..cells_across {
       if face.is_ink(x, y) == is_ink and judge.is_ringed(face, x, y) {
-        widen(edit face, judge.gauge.width, edit spared, x, y)
+        _ = widen(edit face, judge.gauge.width, edit spared, x, y)
       }
     }
   }
 }
 
-// Stamps the nib over a cell, in the cell's own color. Ink that has no room for that is rubbed out.
-fn widen(edit face: Face, width: NibWidth, edit spared: Face, x: Int, y: Int) {
+// Stamps the nib over a cell, in the cell's own color. If there's no room for that, the cell is
+// stamped out with the other color, for good.
+fn widen(edit face: Face, width: NibWidth, edit spared: Face, x: Int, y: Int) -> Stamp? {
   (is_ink, stamps) = (face.is_ink(x, y), stamps_over(width, x, y))
   if least_change(face, spared, stamps, is_ink) is some(stamp) {
     paint(edit face, stamp, is_ink)
-  } else if is_ink and least_change(face, spared, stamps, false) is some(stamp) {
-    paint(edit face, stamp, false)
-    paint(edit spared, stamp, true)
+    return stamp
   }
+
+  stamp = try least_change(face, spared, stamps, not is_ink)
+  paint(edit face, stamp, not is_ink)
+  paint(edit spared, stamp, true)
+  stamp
 }
 
 // Leaves out any stamp that would change a cell that's spared or off the pad.
@@ -144,7 +174,6 @@ fn paint(edit face: Face, stamp: Stamp, is_ink: Bool) {
 
 // Each way of setting the nib so that it covers a cell.
 fn stamps_over(width: NibWidth, x: Int, y: Int) -> List<Stamp> {
-  square = List.filled_by(width * width, i => (i % width, i / width))
-  nib = square.filter(cell => is_in_disc(width, cell.0, cell.1))
+  nib = dot(width)
   nib.map(tip => nib.map(cell => (x + cell.0 - tip.0, y + cell.1 - tip.1)))
 }

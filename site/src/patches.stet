@@ -1,7 +1,9 @@
 // Tells a drawing's separate marks apart. An area of the pad is a Face with ink on just that area.
-import ./face { Face, cells_across, is_on_pad }
+import ./face { Face, cells_across, is_in_disc, is_on_pad }
 
 const steps = [(-1, -1), (0, -1), (1, -1), (-1, 0), (0, 0), (1, 0), (-1, 1), (0, 1), (1, 1)]
+
+pub type Patch = List<(Int, Int)>
 
 pub fn touches(area: Face, x: Int, y: Int) -> Bool {
   steps.any(step => area.is_ink(x + step.0, y + step.1))
@@ -13,6 +15,12 @@ pub fn cells_around(x: Int, y: Int, reach: Int) -> List<(Int, Int)> {
   List.filled_by(width * width, i => (x - reach + i % width, y - reach + i / width))
 }
 
+// The cells of a round dot, from the top left corner of its square.
+pub fn dot(width: Int) -> Patch {
+  square = List.filled_by(width * width, i => (i % width, i / width))
+  square.filter(cell => is_in_disc(width, cell.0, cell.1))
+}
+
 // The area of all the marks that don't touch `ringed`. A mark is a connected patch of either color,
 // other than the paper that runs off the pad.
 pub fn marks_clear_of(face: Face, ringed: Face) -> Face {
@@ -20,7 +28,7 @@ pub fn marks_clear_of(face: Face, ringed: Face) -> Face {
   for y in 0..cells_across {
     for x in 0..cells_across {
       if marks.is_ink(x, y) and (touches(ringed, x, y) or runs_off(face, x, y)) {
-        remove_patch(edit marks, face, x, y)
+        _ = remove_patch(edit marks, face, x, y)
       }
     }
   }
@@ -32,13 +40,42 @@ fn runs_off(face: Face, x: Int, y: Int) -> Bool {
   not face.is_ink(x, y) and steps.any(step => not is_on_pad(x + step.0, y + step.1))
 }
 
-fn remove_patch(edit area: Face, face: Face, start_x: Int, start_y: Int) {
+// Splits an area into its connected patches of either color.
+pub fn patches_of(face: Face, take area: Face) -> List<Patch> {
+  var patches = List<Patch>()
+  for y in 0..cells_across {
+    for x in 0..cells_across {
+      if area.is_ink(x, y) { patches.push(remove_patch(edit area, face, x, y)) }
+    }
+  }
+
+  patches
+}
+
+fn remove_patch(edit area: Face, face: Face, start_x: Int, start_y: Int) -> Patch {
   is_ink = face.is_ink(start_x, start_y)
-  var waiting: List<(Int, Int)> = [(start_x, start_y)]
+  var patch = Patch(), waiting: Patch = [(start_x, start_y)]
   while waiting.pop() is some((x, y)) {
     if area.is_ink(x, y) and face.is_ink(x, y) == is_ink {
       area.set(x, y, false)
+      patch.push((x, y))
       for step in steps { waiting.push((x + step.0, y + step.1)) }
     }
   }
+
+  patch
+}
+
+// An area, with all that can be reached from it in this many steps without changing color.
+pub fn with_shoulders(face: Face, take area: Face, reach: Int) -> Face {
+  for _ in 0..reach {
+    area = Face.inked_where((x, y) => {
+      steps.any(
+        it => area.is_ink(x + it.0, y + it.1)
+          and face.is_ink(x + it.0, y + it.1) == face.is_ink(x, y)
+      )
+    })
+  }
+
+  area
 }

@@ -1,0 +1,47 @@
+// Tells the lines of a drawing from the ground that they lie on, whichever color each is.
+import ./detail { NibWidth }
+import ./face { Face, cells_across }
+import ./patches { Patch, cells_around, dot, patches_of, with_shoulders }
+
+// A brush this many cells wider than the nib is never too fine, however ragged its edge.
+const bold_margin = 3
+
+// Its cells are in rows from the top.
+pub data Line { is_ink: Bool, cells: Patch }
+
+// The slender parts of a face, in the order in which they should be given room. Thin ones come
+// first, so a slit comes before the walls beside it. Then it's the longest outline, so a V comes
+// before the wedge between its arms.
+pub fn lines_of(face: Face, ringed: Face, width: NibWidth) -> List<Line> {
+  slender = narrower_than(face, width + bold_margin)
+  lines = patches_of(face, with_shoulders(face, slender, width))
+  ranked = lines.sorted_by(line => {
+    is_thin = 2 * line.count(((x, y)) => ringed.is_ink(x, y)) > line.size
+    (not is_thin, -line.count(((x, y)) => is_on_outline(face, x, y)))
+  })
+
+  ranked.map(line => Line {
+    is_ink: face.is_ink(line[0].0, line[0].1),
+    cells: line.sorted_by(((x, y)) => (y, x)),
+  })
+}
+
+// The area that a round dot can't cover without also covering the other color.
+fn narrower_than(face: Face, width: Int) -> Face {
+  var area = Face.blank().inverted()
+  cells = dot(width)
+  for top in -width..cells_across {
+    for left in -width..cells_across {
+      is_ink = face.is_ink(left + width / 2, top + width / 2)
+      if cells.all(((x, y)) => face.is_ink(left + x, top + y) == is_ink) {
+        for (x, y) in cells { area.set(left + x, top + y, false) }
+      }
+    }
+  }
+
+  area
+}
+
+fn is_on_outline(face: Face, x: Int, y: Int) -> Bool {
+  cells_around(x, y, 1).any(it => face.is_ink(it.0, it.1) != face.is_ink(x, y))
+}
