@@ -236,6 +236,18 @@ test "a line that carries on from a kept one is thickened, and stays joined to i
   expect [60, 80, 92, 110].map(y => count_across(after, y, is_ink)) == [2, 2, 4, 4]
 }
 
+test "kept whiskers stay whole and joined to the nose when a line across their roots is thickened" {
+  set_time_limit(120s)
+  (is_ink, x) = (each(true, false), each(4.4, 4.8, 5.2))
+  face = with_path(cat(is_ink), [point(x, -12.0), point(x, 12.0)], 0.8, is_ink: is_ink)
+  kept = Kept.nothing().with_all(cat(is_ink), 8).carried_over(cat(is_ink), face, 8)
+  after = mended(face, 8, kept: kept)
+  expect is_whole(after, cat(true), is_ink)
+  for y in [57, 112] {
+    expect List.filled_by(20, i => after.is_ink(87 + i, y)).count(it => it == is_ink) == 4
+  }
+}
+
 test "any scribble over a kept one can be mended" (
   earlier: List<Scribble>,
   later: List<Scribble>,
