@@ -24,6 +24,11 @@ fn Judge.ringed(self, face: Face) -> List<Bool> {
 }
 
 pub fn mended(take face: Face, spacing: Spacing, kept: Kept = Kept.nothing()) -> Face {
+  // No kept ink is rubbed out, and no kept gap is filled.
+  claim every i in 0..cell_count {
+    not kept.covers(old face, spacing, i) or result.cells[i] == (old face).cells[i]
+  }
+
   judge = Judge { gauge: Gauge(spacing), kept, spacing }
   ringed = Face { cells: judge.ringed(face) }
   kept_area = Face.inked_where((x, y) => judge.is_kept(face, x, y))

@@ -248,6 +248,28 @@ test "kept whiskers stay whole and joined to the nose when a line across their r
   }
 }
 
+// This goes by what was ringed when Keep was pressed, since a crossing makes some of that bold.
+test "whatever thin lines cross kept whiskers, Thicken leaves them whole, even twice" (seed: u64) {
+  set_time_limit(120s)
+  var rng = random.new(seed)
+  (is_ink, spacing) = (rng.below(2) == 0, 8 + 2 * rng.below(5))
+  var face = cat(is_ink), kept = Kept.nothing().with_all(cat(is_ink), spacing)
+  fine = Face { cells: too_fine(face, spacing) }
+  whiskers = Face.inked_where((x, y) => fine.is_ink(x, y) and face.is_ink(x, y) == is_ink)
+  for _ in 0..1 + rng.below(2) {
+    (middle, half) = (point(4.0 + 16.0 * rng.float(), 0.0), polar(12.0, 360.0 * rng.float()))
+    crossed = with_path(face, [middle.minus(half), middle.plus(half)], 0.8, is_ink: is_ink)
+    kept = kept.carried_over(face, crossed, spacing)
+    face = crossed
+  }
+
+  for _ in 0..2 {
+    face = mended(face, spacing, kept: kept)
+    kept = kept.left_on(face, spacing)
+    expect is_whole(face, whiskers, is_ink)
+  }
+}
+
 test "any scribble over a kept one can be mended" (
   earlier: List<Scribble>,
   later: List<Scribble>,
