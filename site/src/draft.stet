@@ -8,6 +8,7 @@ import ./geometry { Point, point }
 import ./keeps { Keeps }
 import ./kept { Standing }
 import ./masks { sample_design }
+import ./mend { mended }
 import ./secret { Expression }
 
 // The width is in cells.
@@ -84,18 +85,25 @@ pub fn face_on_pad(expression: Expression) -> Face {
 
 pub fn choose_brush(next: Brush) { @brush = next }
 
-pub fn set_face(expression: Expression, face: Face) {
+// All that was kept is still there afterward, so it stays kept, even where a line that joined it
+// has been rubbed out.
+pub fn thicken(expression: Expression) {
+  face = mended(@design.face(expression), @design.spacing, kept: @keeps.on(expression))
+  set_face(expression, face, still_kept: copy @keeps)
+}
+
+pub fn set_face(expression: Expression, face: Face, still_kept: Keeps = Keeps.nothing()) {
   var next = copy @design
   edit replaced = next.face(expression)
   replaced = face
-  set_design(next)
+  set_design(next, still_kept: still_kept)
 }
 
-pub fn set_design(next: Design) {
+pub fn set_design(next: Design, still_kept: Keeps = Keeps.nothing()) {
   @stroke = none
   if next == @design { return }
   @history.record(current_step())
-  save(to_code(next), Keeps.nothing())
+  save(to_code(next), still_kept)
 }
 
 fn current_step() -> Step { Step { code: @saved_code, keeps: @keeps } }

@@ -1,7 +1,7 @@
 // "Keep" and "Show it again", as a maker meets them. The pads count in cells of 0.4 mm.
 import test_tabs { BrowserTab, css, in_row, open_tab, role }
 import ./code { from_code }
-import ./face { Face }
+import ./face { Face, cell_count }
 import ./looking { settle }
 import ./making { color_on_pad, draw_line, open_workshop }
 import ./mend { mended }
@@ -402,4 +402,31 @@ test "a bold line beside a kept one rings nothing, and shortening it rings no mo
   draw_line(tab, "first", (115.0, 85.5), (100.0, 85.5))
   expect color_on_pad(tab, "first", 97.0, 85.0) == "paper"
   for x in 55..=90 by 5 { expect color_on_pad(tab, "first", F64(x), 85.0) == "ink" }
+}
+
+test "Thicken takes nothing from kept whiskers, and leaves a ring that it can't clear without that" {
+  set_time_limit(120s)
+  (spacing, column, is_cleared) = each((8, 97, true), (8, 115, true), (16, 105, false))
+  tab = open_ground(true)
+  tab.click(in_row("The second face", "Clear"))
+  tab.type("Stripe spacing", "{spacing}")
+  tab.click("Mirror")
+  tab.type("Brush", "20")
+  draw_line(tab, "first", (85.0, 85.0), (85.0, 85.0))
+  tab.type("Brush", "3")
+  for tilt in [-1.0, 0.0, 1.0] {
+    draw_line(tab, "first", (92.5, 85.5 + 5.0 * tilt), (140.0, 85.5 + 15.0 * tilt))
+  }
+
+  tab.click("Keep")
+  tab.click("Mirror")
+  drawn = first_face(tab)
+  tab.type("Brush", "2")
+  draw_line(tab, "first", (F64(column), 55.0), (F64(column), 115.0))
+  tab.click("Thicken")
+  after = first_face(tab)
+  expect every i in 0..cell_count { after.cells[i] or not drawn.cells[i] }
+  expect List.filled_by(20, i => after.is_ink(column - 10 + i, 57)).count(it => it) == spacing / 2
+  expect buttons(tab) == (if is_cleared { ["Show it again"] } else { ["Thicken", "Keep"] })
+  expect print_warnings(tab) == (if is_cleared { [] } else { [print_warning("first")] })
 }

@@ -36,7 +36,7 @@ pub fn Keeps.show_again(edit self, expression: Expression) {
 }
 
 // Catches up with a change to the design. If Undo or Redo made it, `earlier` is what was kept when
-// the design was last like this.
+// the design was last like this. If Thicken did, it's what is kept now.
 pub fn Keeps.follow(edit self, before: Design, design: Design, earlier: Keeps) {
   for expression in Expression.all {
     if @entry(expression).code.is_empty() and earlier.entry(expression).code.is_empty() { continue }

@@ -2,6 +2,7 @@
 // that fine detail that's drawn later is still ringed.
 import ./detail { Gauge, Spacing, nib_width, too_fine }
 import ./face { Face, cell_count, cells_across }
+import ./patches { is_near_outline, patches_of }
 import ./widths {
   Span, is_narrowed, is_not_narrowed_from_afar, loses_nothing_near, shrinking_is_noticed,
 }
@@ -76,25 +77,52 @@ fn Kept.unless_narrowed(self, before: Face, after: Face, cell: Int) -> Pass? {
 
 // The part of this record that a face still bears out. A cell that has been rubbed out or made bold
 // is forgotten, or it would let off whatever is drawn there next. One that's only bold because the
-// stripes are now finer isn't.
+// stripes are now finer isn't. Nor is a bold stretch of a detail that's still fine, as where a line
+// crosses it, since Thicken could then cut it there.
 pub fn Kept.left_on(self, face: Face, spacing: Spacing) -> Kept {
   claim every i in 0..cell_count {
-    result.passes[i] == (if is_left(@passes[i], face, spacing, i) { @passes[i] } else { none })
+    result.passes[i] is none
+      or (result.passes[i] == @passes[i] and @passes[i]?.is_ink == face.cells[i])
+  }
+
+  claim every i in 0..cell_count {
+    not is_still_fine(@passes[i], face, spacing, i) or result.passes[i] == @passes[i]
   }
 
   gauges = List.filled_by(6, i => Gauge(6 + 2 * i))
+  fine = List.filled_by(cell_count, i => {
+    pass = @passes[i] else return false
+    (x, y) = (i % cells_across, i / cells_across)
+    pass.is_ink == face.cells[i]
+      and [spacing, pass.spacing].any(it => gauges[(it - 6) / 2].is_too_fine(face, x, y))
+  })
+
+  details = @details_of(face, Face { cells: fine })
   passes = List.filled_by(cell_count, i => {
     pass = try @passes[i]
-    (x, y) = (i % cells_across, i / cells_across)
-    is_there = pass.is_ink == face.cells[i]
-      and [spacing, pass.spacing].any(it => gauges[(it - 6) / 2].is_too_fine(face, x, y))
-    if is_there { some(pass) } else { none }
+    if fine[i] or (pass.is_ink == face.cells[i] and details.cells[i]) { some(pass) } else { none }
   })
 
   Kept { passes }
 }
 
-spec fn is_left(found: Pass?, face: Face, spacing: Spacing, cell: Int) -> Bool {
+// The kept cells that are joined to a fine one, short of any that are buried deep in a bold mark.
+fn Kept.details_of(self, face: Face, fine: Face) -> Face {
+  area = Face.inked_where((x, y) => {
+    pass = @passes[y * cells_across + x] else return false
+    pass.is_ink == face.is_ink(x, y) and is_near_outline(face, x, y, nib_width(pass.spacing))
+  })
+
+  var details = Face.blank()
+  for patch in patches_of(face, area) {
+    if not patch.any(((x, y)) => fine.is_ink(x, y)) { continue }
+    for (x, y) in patch { details.set(x, y, true) }
+  }
+
+  details
+}
+
+spec fn is_still_fine(found: Pass?, face: Face, spacing: Spacing, cell: Int) -> Bool {
   found is some(pass)
     and pass.is_ink == face.cells[cell]
     and (too_fine(face, spacing)[cell] or too_fine(face, pass.spacing)[cell])

@@ -49,7 +49,19 @@ test "a detail that's rubbed out or made bold is forgotten, and the rest of it i
 
   left = Kept.nothing().with_all(face, 8).left_on(changed, 8)
   expect not rings(left, changed).has(true)
-  expect [75, 95].map(x => rings(left, face)[25 * 170 + x]) == [false, true]
+  redrawn = left.carried_over(changed, face, 8)
+  expect [75, 95].map(x => rings(redrawn, face)[25 * 170 + x]) == [false, true]
+}
+
+test "a kept line is still kept under a small dot, but not once it's buried or all bold" {
+  is_ink = each(true, false)
+  face = with_whisker(ground_for(is_ink), -24.0, is_ink: is_ink)
+  kept = Kept.nothing().with_all(face, 8)
+  for (reach, brush, is_kept) in [(0.0, 2.4, true), (0.0, 6.0, false), (6.0, 2.4, false)] {
+    var changed = copy face
+    line(edit changed, point(-reach, -24.0), point(reach, -24.0), brush, is_ink: is_ink)
+    expect kept.carried_over(face, changed, 8).covers(changed, 8, 25 * 170 + 85) == is_kept
+  }
 }
 
 test "a stroke at finer stripes doesn't forget a line that's bold enough for them" {

@@ -1,7 +1,7 @@
 // Tells the lines of a drawing from the ground that they lie on, whichever color each is.
 import ./detail { NibWidth }
 import ./face { Face, cells_across }
-import ./patches { Patch, cells_around, dot, patches_of, with_shoulders }
+import ./patches { Patch, dot, is_near_outline, patches_of, with_shoulders }
 
 // A brush this many cells wider than the nib is never too fine, however ragged its edge.
 const bold_margin = 3
@@ -17,7 +17,7 @@ pub fn lines_of(face: Face, ringed: Face, width: NibWidth) -> List<Line> {
   lines = patches_of(face, with_shoulders(face, slender, width))
   ranked = lines.sorted_by(line => {
     is_thin = 2 * line.count(((x, y)) => ringed.is_ink(x, y)) > line.size
-    (not is_thin, -line.count(((x, y)) => is_on_outline(face, x, y)))
+    (not is_thin, -line.count(((x, y)) => is_near_outline(face, x, y, 1)))
   })
 
   ranked.map(line => Line {
@@ -40,8 +40,4 @@ fn narrower_than(face: Face, width: Int) -> Face {
   }
 
   area
-}
-
-fn is_on_outline(face: Face, x: Int, y: Int) -> Bool {
-  cells_around(x, y, 1).any(it => face.is_ink(it.0, it.1) != face.is_ink(x, y))
 }

@@ -3,24 +3,33 @@ import ./detail { Gauge, NibWidth, Spacing }
 import ./face { Face, cell_count, cells_across, is_on_pad }
 import ./kept { Kept }
 import ./lines { Line, lines_of }
-import ./patches { cells_around, dot, marks_clear_of, touches }
+import ./patches { cells_around, dot, marks_clear_of, touches, union, with_shoulders, without }
 
 // The cells that the nib covers, at one place.
 type Stamp = List<(Int, Int)>
 
-// Says which cells are ringed, as the face changes.
-type Judge { gauge: Gauge, kept: Kept, spacing: Spacing }
-
-fn Judge.is_kept(self, face: Face, x: Int, y: Int) -> Bool {
-  @kept.covers(face, @spacing, y * cells_across + x)
-}
+// Says which cells are ringed as the face changes, and sees that no kept cell is changed.
+type Judge { gauge: Gauge, kept: Face }
 
 fn Judge.is_ringed(self, face: Face, x: Int, y: Int) -> Bool {
-  not @is_kept(face, x, y) and @gauge.is_too_fine(face, x, y)
+  not @kept.is_ink(x, y) and @gauge.is_too_fine(face, x, y)
 }
 
-fn Judge.ringed(self, face: Face) -> List<Bool> {
-  List.filled_by(cell_count, i => @is_ringed(face, i % cells_across, i / cells_across))
+fn Judge.ringed(self, face: Face) -> Face {
+  Face {
+    cells: List.filled_by(cell_count, i => @is_ringed(face, i % cells_across, i / cells_across)),
+  }
+}
+
+// Every change to the face is made here.
+fn Judge.set(self, edit face: Face, x: Int, y: Int, is_ink: Bool) {
+  claim @allows(old face, face)
+
+  if not @kept.is_ink(x, y) { face.set(x, y, is_ink) }
+}
+
+spec fn Judge.allows(self, before: Face, after: Face) -> Bool {
+  every i in 0..cell_count { not @kept.cells[i] or after.cells[i] == before.cells[i] }
 }
 
 pub fn mended(take face: Face, spacing: Spacing, kept: Kept = Kept.nothing()) -> Face {
@@ -29,29 +38,33 @@ pub fn mended(take face: Face, spacing: Spacing, kept: Kept = Kept.nothing()) ->
     not kept.covers(old face, spacing, i) or result.cells[i] == (old face).cells[i]
   }
 
-  judge = Judge { gauge: Gauge(spacing), kept, spacing }
-  ringed = Face { cells: judge.ringed(face) }
-  kept_area = Face.inked_where((x, y) => judge.is_kept(face, x, y))
-  var untouched = area_to_spare(face, ringed, judge.gauge.width)
-  make_room(edit face, edit untouched, kept_area, ringed, judge.gauge.width)
-  for line in lines_of(face, Face { cells: judge.ringed(face) }, judge.gauge.width) {
-    grow(edit face, judge, edit untouched, line)
+  kept_area = Face { cells: List.filled_by(cell_count, i => kept.covers(face, spacing, i)) }
+  judge = Judge { gauge: Gauge(spacing), kept: kept_area }
+  (ringed, width) = (judge.ringed(face), judge.gauge.width)
+
+  // The bold roots that join what was kept to the rest of its mark are spared throughout.
+  roots = without(with_shoulders(face, judge.kept, width), ringed)
+  var spared = union(area_to_spare(face, ringed, width), roots)
+  make_room(edit face, judge, edit spared, ringed)
+  for line in lines_of(face, judge.ringed(face), width) {
+    invariant judge.allows(old face, face)
+
+    grow(edit face, judge, edit spared, line)
   }
+
+  thicken(edit face, judge, spared)
 
   // If a detail was too hemmed in to grow or go, a mark has to give way to clear the warning. What
-  // was kept is the last to do so.
-  for spared in [untouched, kept_area, Face.blank()] {
-    face = thickened(face, judge, spared)
-    if not judge.ringed(face).has(true) { break }
-  }
-
+  // was kept never does, so a ring may stay.
+  left = judge.ringed(face)
+  if not left.is_blank() { thicken(edit face, judge, without(roots, left)) }
   face
 }
 
 // This rounds off ragged edges as well, and spares no mark.
 pub fn smoothed(take face: Face, spacing: Spacing) -> Face {
-  judge = Judge { gauge: Gauge.strict(spacing), kept: Kept.nothing(), spacing }
-  thickened(face, judge, Face.blank())
+  thicken(edit face, Judge { gauge: Gauge.strict(spacing), kept: Face.blank() }, Face.blank())
+  face
 }
 
 // Each mark that has no ring is spared. So is the room that the nib has around it, since a gap that
@@ -64,7 +77,7 @@ fn area_to_spare(face: Face, ringed: Face, width: NibWidth) -> Face {
       if marks.is_ink(x, y) or not touches(marks, x, y) { continue }
       for stamp in stamps_over(width, x, y) {
         if stamp.all(cell => face.is_ink(cell.0, cell.1) == face.is_ink(x, y)) {
-          paint(edit spared, stamp, true)
+          spare(edit spared, stamp)
         }
       }
     }
@@ -73,24 +86,26 @@ fn area_to_spare(face: Face, ringed: Face, width: NibWidth) -> Face {
   spared
 }
 
-// Spares what was kept, and clears a nib's width around it of ringed detail, which would otherwise
-// be run together with it. That stops short of where a ringed line meets it, so as not to cut that.
-fn make_room(edit face: Face, edit spared: Face, kept_area: Face, ringed: Face, width: NibWidth) {
+// Clears a nib's width around what was kept of ringed detail, which would otherwise be run together
+// with it. That stops short of where a ringed line meets it, so as not to cut that.
+fn make_room(edit face: Face, judge: Judge, edit spared: Face, ringed: Face) {
+  claim judge.allows(old face, face)
+
+  width = judge.gauge.width
   joints = Face.inked_where((x, y) => {
-    kept_area.is_ink(x, y)
+    judge.kept.is_ink(x, y)
       and cells_around(x, y, 1)
         .any(it => ringed.is_ink(it.0, it.1) and face.is_ink(it.0, it.1) == face.is_ink(x, y))
   })
 
   for y in 0..cells_across {
     for x in 0..cells_across {
-      if not kept_area.is_ink(x, y) { continue }
-      spared.set(x, y, true)
+      if not judge.kept.is_ink(x, y) { continue }
       if cells_around(x, y, width).any(it => joints.is_ink(it.0, it.1)) { continue }
       is_ink = face.is_ink(x, y)
       for (across, down) in cells_around(x, y, width) {
         if ringed.is_ink(across, down) and not spared.is_ink(across, down) {
-          face.set(across, down, not is_ink)
+          judge.set(edit face, across, down, not is_ink)
         }
 
         if face.is_ink(across, down) != is_ink { spared.set(across, down, true) }
@@ -102,14 +117,16 @@ fn make_room(edit face: Face, edit spared: Face, kept_area: Face, ringed: Face, 
 // Widens a line until it has no ring, and spares it from then on. Otherwise the ragged edge that
 // this leaves on the ground would be widened in its turn, back into the line.
 fn grow(edit face: Face, judge: Judge, edit spared: Face, line: Line) {
+  claim judge.allows(old face, face)
+
   // Widening one cell can ring another. Each stamp spares a cell that wasn't, so this has to end.
   var is_growing = true
   while is_growing {
     is_growing = false
     for (x, y) in line.cells {
       if face.is_ink(x, y) != line.is_ink or not judge.is_ringed(face, x, y) { continue }
-      stamp = widen(edit face, judge.gauge.width, edit spared, x, y) else continue
-      paint(edit spared, stamp, true)
+      stamp = widen(edit face, judge, edit spared, x, y) else continue
+      spare(edit spared, stamp)
       is_growing = true
     }
   }
@@ -121,7 +138,9 @@ fn grow(edit face: Face, judge: Judge, edit spared: Face, line: Line) {
   }
 }
 
-fn thickened(take face: Face, judge: Judge, take spared: Face) -> Face {
+fn thicken(edit face: Face, judge: Judge, take spared: Face) {
+  claim judge.allows(old face, face)
+
   // Gaps go first, so that a light line on a dark mask is widened and not filled in.
   for is_ink in [false, true] { widen_all(edit face, judge, edit spared, is_ink) }
 
@@ -129,20 +148,24 @@ fn thickened(take face: Face, judge: Judge, take spared: Face) -> Face {
   // good, so this has to end.
   loop {
     before = copy face
-    for i, is_ringed in judge.ringed(face) {
-      if is_ringed { face.set(i % cells_across, i / cells_across, true) }
+    for i, is_ringed in judge.ringed(face).cells {
+      if is_ringed {
+        judge.set(edit face, i % cells_across, i / cells_across, true)
+      }
     }
 
     widen_all(edit face, judge, edit spared, true)
-    if face == before { return face }
+    if face == before { return }
   }
 }
 
 fn widen_all(edit face: Face, judge: Judge, edit spared: Face, is_ink: Bool) {
+  claim judge.allows(old face, face)
+
   for y in 0..cells_across {
     for x in 0..cells_across {
       if face.is_ink(x, y) == is_ink and judge.is_ringed(face, x, y) {
-        _ = widen(edit face, judge.gauge.width, edit spared, x, y)
+        _ = widen(edit face, judge, edit spared, x, y)
       }
     }
   }
@@ -150,31 +173,39 @@ fn widen_all(edit face: Face, judge: Judge, edit spared: Face, is_ink: Bool) {
 
 // Stamps the nib over a cell, in the cell's own color. If there's no room for that, the cell is
 // stamped out with the other color, for good.
-fn widen(edit face: Face, width: NibWidth, edit spared: Face, x: Int, y: Int) -> Stamp? {
-  (is_ink, stamps) = (face.is_ink(x, y), stamps_over(width, x, y))
-  if least_change(face, spared, stamps, is_ink) is some(stamp) {
-    paint(edit face, stamp, is_ink)
+fn widen(edit face: Face, judge: Judge, edit spared: Face, x: Int, y: Int) -> Stamp? {
+  claim judge.allows(old face, face)
+
+  (is_ink, stamps) = (face.is_ink(x, y), stamps_over(judge.gauge.width, x, y))
+  if least_change(face, judge, spared, stamps, is_ink) is some(stamp) {
+    paint(edit face, judge, stamp, is_ink)
     return stamp
   }
 
-  stamp = try least_change(face, spared, stamps, not is_ink)
-  paint(edit face, stamp, not is_ink)
-  paint(edit spared, stamp, true)
+  stamp = try least_change(face, judge, spared, stamps, not is_ink)
+  paint(edit face, judge, stamp, not is_ink)
+  spare(edit spared, stamp)
   stamp
 }
 
-// Leaves out any stamp that would change a cell that's spared or off the pad.
-fn least_change(face: Face, spared: Face, stamps: [Stamp], is_ink: Bool) -> Stamp? {
-  allowed = stamps.filter(
-    stamp => stamp.all(
-      ((x, y)) => face.is_ink(x, y) == is_ink or (is_on_pad(x, y) and not spared.is_ink(x, y))
-    )
-  )
+// Leaves out any stamp that would change a cell that's kept, spared or off the pad.
+fn least_change(face: Face, judge: Judge, spared: Face, stamps: [Stamp], is_ink: Bool) -> Stamp? {
+  allowed = stamps.filter(stamp => stamp.all(((x, y)) => {
+    face.is_ink(x, y) == is_ink
+      or (is_on_pad(x, y) and not judge.kept.is_ink(x, y) and not spared.is_ink(x, y))
+  }))
+
   allowed.min_by(stamp => stamp.count(((x, y)) => face.is_ink(x, y) != is_ink))
 }
 
-fn paint(edit face: Face, stamp: Stamp, is_ink: Bool) {
-  for (x, y) in stamp { face.set(x, y, is_ink) }
+fn paint(edit face: Face, judge: Judge, stamp: Stamp, is_ink: Bool) {
+  claim judge.allows(old face, face)
+
+  for (x, y) in stamp { judge.set(edit face, x, y, is_ink) }
+}
+
+fn spare(edit spared: Face, stamp: Stamp) {
+  for (x, y) in stamp { spared.set(x, y, true) }
 }
 
 // Each way of setting the nib so that it covers a cell.

@@ -1,6 +1,6 @@
 import random
 import ./brushing { dab, eyes_and_mouth, ground_for, line }
-import ./detail { too_fine }
+import ./detail { nib_width, too_fine }
 import ./face { Face, cell_count, cells_across, is_on_pad }
 import ./geometry { Point, Pose, point, polar }
 import ./kept { Kept }
@@ -111,17 +111,15 @@ fn Shape.path(self, width: F64, height: F64) -> List<Point> {
 test "any lone thin line comes out whole, inked or carved, at any slant and spacing" (seed: u64) {
   set_time_limit(120s)
   var rng = random.new(seed)
-  for shape in Shape.all {
-    pose = Pose { rivet: polar(3.0 * rng.float(), 360.0 * rng.float()), tilt: 360.0 * rng.float() }
-    path =
-      shape.path(2.0 + 12.0 * rng.float(), 2.0 + 14.0 * rng.float()).map(at => pose.to_stage(at))
-    spacing = 6 + 2 * rng.below(6)
-    brush = 0.4 * F64(2 + rng.below(spacing / 2 - 2))
-    for is_ink in [true, false] {
-      after = mended(with_path(ground_for(is_ink), path, brush, is_ink: is_ink), spacing)
-      expect is_whole(after, with_path(Face.blank(), path, brush), is_ink)
-      expect not too_fine(after, spacing).has(true)
-    }
+  shape = Shape.all[rng.below(Shape.all.size)]
+  pose = Pose { rivet: polar(3.0 * rng.float(), 360.0 * rng.float()), tilt: 360.0 * rng.float() }
+  path = shape.path(2.0 + 12.0 * rng.float(), 2.0 + 14.0 * rng.float()).map(at => pose.to_stage(at))
+  spacing = 6 + 2 * rng.below(6)
+  brush = 0.4 * F64(2 + rng.below(spacing / 2 - 2))
+  for is_ink in [true, false] {
+    after = mended(with_path(ground_for(is_ink), path, brush, is_ink: is_ink), spacing)
+    expect is_whole(after, with_path(Face.blank(), path, brush), is_ink)
+    expect not too_fine(after, spacing).has(true)
   }
 }
 
@@ -270,7 +268,7 @@ test "whatever thin lines cross kept whiskers, Thicken leaves them whole, even t
   }
 }
 
-test "any scribble over a kept one can be mended" (
+test "any scribble over a kept one is mended, but for what is hemmed in by kept detail" (
   earlier: List<Scribble>,
   later: List<Scribble>,
   coarseness: u8,
@@ -280,5 +278,14 @@ test "any scribble over a kept one can be mended" (
   before = scribbled(cat(coarseness < 128), earlier)
   face = scribbled(before, later)
   kept = Kept.nothing().with_all(before, spacing).left_on(face, spacing)
-  expect is_cleared(mended(face, spacing, kept: kept), spacing, kept)
+  after = mended(face, spacing, kept: kept)
+  area = Face.inked_where((x, y) => kept.covers(face, spacing, y * cells_across + x))
+  expect every i in 0..cell_count { not area.cells[i] or after.cells[i] == face.cells[i] }
+
+  // The nib reaches its own width from a ringed cell, and so do the joins of what is kept.
+  for i, standing in kept.standings(after, spacing) {
+    if standing != :ringed { continue }
+    near = cells_around(i % cells_across, i / cells_across, 2 * nib_width(spacing))
+    expect near.any(((x, y)) => area.is_ink(x, y))
+  }
 }

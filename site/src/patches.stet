@@ -5,6 +5,14 @@ const steps = [(-1, -1), (0, -1), (1, -1), (-1, 0), (0, 0), (1, 0), (-1, 1), (0,
 
 pub type Patch = List<(Int, Int)>
 
+pub fn union(area: Face, other: Face) -> Face {
+  Face.inked_where((x, y) => area.is_ink(x, y) or other.is_ink(x, y))
+}
+
+pub fn without(area: Face, other: Face) -> Face {
+  Face.inked_where((x, y) => area.is_ink(x, y) and not other.is_ink(x, y))
+}
+
 pub fn touches(area: Face, x: Int, y: Int) -> Bool {
   steps.any(step => area.is_ink(x + step.0, y + step.1))
 }
@@ -13,6 +21,10 @@ pub fn touches(area: Face, x: Int, y: Int) -> Bool {
 pub fn cells_around(x: Int, y: Int, reach: Int) -> List<(Int, Int)> {
   width = 2 * reach + 1
   List.filled_by(width * width, i => (x - reach + i % width, y - reach + i / width))
+}
+
+pub fn is_near_outline(face: Face, x: Int, y: Int, reach: Int) -> Bool {
+  cells_around(x, y, reach).any(it => face.is_ink(it.0, it.1) != face.is_ink(x, y))
 }
 
 // The cells of a round dot, from the top left corner of its square.

@@ -4,7 +4,6 @@ import ./design { Films }
 import ./draft
 import ./face { cells_across, dots_per_cell }
 import ./geometry { Pose }
-import ./mend { mended }
 import ./overlay { Overlay }
 import ./scene { Scene }
 import ./secret { Alignment, Expression }
@@ -32,11 +31,6 @@ pub view Verdict(expression: Expression) {
   live standing = draft.standing(expression)
   live finest = millimeters(F64(2 * draft.design.spacing))
 
-  fn thicken() {
-    (face, kept) = (draft.design.face(expression), draft.keeps.on(expression))
-    draft.set_face(expression, mended(face, draft.design.spacing, kept: kept))
-  }
-
   // Each of these two buttons takes the other's place, and so hands it the focus.
   fn keep() {
     draft.keep(expression)
@@ -55,7 +49,7 @@ pub view Verdict(expression: Expression) {
         "The parts ringed in red are under {@finest} wide, which is too fine for these stripes."
       </p>
       <div class="choices">
-        <button class="small" on.click={thicken()}>"Thicken"</button>
+        <button class="small" on.click={draft.thicken(expression)}>"Thicken"</button>
         <button id="keep-{expression.name}" class="small" on.click={keep()}>"Keep"</button>
       </div>
     } else if @standing == :kept {
