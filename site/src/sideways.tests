@@ -1,0 +1,69 @@
+// The stage on a touch screen. A finger on the stage moves a fan, so the page has to scroll
+// elsewhere.
+import test_tabs { BrowserTab, css, open_blank_tab }
+import ./looking { screen, settle }
+
+with test_tabs
+
+fn open_touch_screen(width: Int, height: Int) -> BrowserTab {
+  tab = open_blank_tab()
+  tab.add_touch_screen()
+  tab.resize(width, height)
+  tab.visit("/")
+  tab.set_frame_rate(2)
+  settle()
+  tab
+}
+
+fn top_of(tab: BrowserTab, target: Str) -> F64 { tab.bounding_box(target).y }
+
+fn is_in_view(tab: BrowserTab, target: Str, height: Int) -> Bool {
+  box = tab.bounding_box(target)
+  0.0 <= box.y and box.y + box.height <= F64(height)
+}
+
+// The places are measured from the window's top left corner.
+fn swipe(tab: BrowserTab, x: F64, from: F64, to: F64) {
+  page = css("html")
+  scrolled = -top_of(tab, page)
+  tab.finger_down(page, x, from + scrolled)
+  tab.finger_move(page, x, to + scrolled)
+  tab.finger_up()
+}
+
+fn shows_the_game(tab: BrowserTab, height: Int) -> Bool {
+  [css(".proscenium"), css(".cue"), css(".heat")].all(target => is_in_view(tab, target, height))
+}
+
+test "on a phone held sideways, the stage is all in view, and swipes reach the hints and come back" {
+  set_time_limit(120s)
+  (width, height) = each((844, 340), (844, 390), (667, 320))
+  tab = open_touch_screen(width, height)
+  tab.scroll_by(css("h1"), 0.0, top_of(tab, css(".proscenium")) - 6.0)
+  expect shows_the_game(tab, height) and not tab.overflows_horizontally(css("html"))
+
+  before = top_of(tab, css(".proscenium"))
+  tab.finger_down(screen(), 1500.0, 800.0)
+  tab.finger_move(screen(), 900.0, 500.0)
+  tab.finger_up()
+  settle()
+  expect top_of(tab, css(".proscenium")) == before
+  expect top_of(tab, css(".frame-front .pin")) < top_of(tab, css(".frame-back .medallion"))
+
+  for inside in [5.0, 45.0] {
+    x = F64(width) - inside
+    for _ in 0..2 { swipe(tab, x, 300.0, 20.0) }
+    expect is_in_view(tab, "Mark the pivot", height) and is_in_view(tab, "Start over", height)
+    for _ in 0..3 { swipe(tab, x, 20.0, 300.0) }
+    expect top_of(tab, css("html")) == 0.0
+  }
+}
+
+test "an upright phone has the cue under the stage, and a laptop has it beside" {
+  set_time_limit(120s)
+  (width, expected) = each((390, [12, 366, 357, 12]), (1280, [24, 936, 571, 984]))
+  tab = open_touch_screen(width, 800)
+  (stage, cue) = (tab.bounding_box(css(".proscenium")), tab.bounding_box(css(".cue")))
+  expect [stage.x, stage.width, stage.height, cue.x].map(it => it.round().to_int_clamped())
+    == expected
+}
