@@ -67,3 +67,23 @@ test "an upright phone has the cue under the stage, and a laptop has it beside" 
   expect [stage.x, stage.width, stage.height, cue.x].map(it => it.round().to_int_clamped())
     == expected
 }
+
+// The sizes lie on both sides of each width at which the layout changes.
+test "any screen has a strip to swipe on, and a sideways one shows the whole game at once" {
+  set_time_limit(120s)
+  tab = open_touch_screen(1280, 800)
+  for width in [360, 568, 639, 640, 667, 800, 927, 928, 1024, 1400, 2560] {
+    for height in [320, 350, 400, 500, 666, 926, 1200] {
+      tab.resize(width, height)
+      boxes = tab.bounding_boxes(css(".proscenium, .cue, .heat"))
+      stage = boxes[0]
+      beside = max(stage.x, F64(width) - stage.x - stage.width)
+      expect beside >= 40.0 or F64(height) - stage.height >= 80.0
+      expect not tab.overflows_horizontally(css("html"))
+      if width >= 667 and width > height {
+        expect boxes.all(one => boxes.all(other => one.y + one.height - other.y <= F64(height)))
+        expect tab.bounding_box(screen()).width.is_near(stage.width, 1.0)
+      }
+    }
+  }
+}
