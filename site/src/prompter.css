@@ -24,6 +24,6 @@
 .segmented button { flex: auto }
 summary { color: var(--muted-foreground); font-weight: normal }
 
-@media (width < 58rem) {
+@media (width < 40rem), (width < 58rem) and (orientation: portrait) {
   .cue { min-height: 5.25rem }
 }

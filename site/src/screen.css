@@ -18,4 +18,7 @@
 /* A phone shows just the middle of the stage, so that the face is large enough to see. */
 @media (width < 40rem) {
   .screen { width: 160%; margin-inline: -30% }
+
+  /* A finger on the stage never scrolls, so it has to leave some of the window free. */
+  .proscenium { justify-self: center; width: min(100%, (100svh - 5.25rem) * 1250 / 1220) }
 }
