@@ -3,8 +3,8 @@
 
 The page tests can't do this, since they never split a page into sheets.
 """
-import base64, functools, http.server, json, os, re, shutil, subprocess, tempfile, threading
-import time, zlib
+import base64, contextlib, functools, http.server, json, os, re, shutil, subprocess, tempfile
+import threading, time, zlib
 
 PAPERS = {"A4": (210.0, 297.0), "Letter": (215.9, 279.4)}
 MARGIN = 10.0
@@ -109,7 +109,8 @@ class Site(http.server.SimpleHTTPRequestHandler):
         pass
 
 
-def main():
+@contextlib.contextmanager
+def open_page():
     handler = functools.partial(Site, directory=os.environ["SITE"])
     server = http.server.ThreadingHTTPServer(("127.0.0.1", 0), handler)
     threading.Thread(target=server.serve_forever, daemon=True).start()
@@ -117,18 +118,23 @@ def main():
         tab = Tab(profile)
         try:
             tab.call("Page.navigate", url=f"http://127.0.0.1:{server.server_port}/")
-            for label in ["Mark the pivot", "Pin it for me", "Find a face for me"]:
-                tab.click(label)
-            tab.wait_for("document.querySelectorAll('.finds button').length == 1")
-            tab.click("Find a face for me")
-            tab.click("Print this pair")
-            check_both_sizes(tab, "the stage")
-            tab.click("Make your own")
-            tab.click("Print on film")
-            check_both_sizes(tab, "the workshop")
+            yield tab
         finally:
             tab.process.terminate()
             tab.process.wait()
+
+
+def main():
+    with open_page() as tab:
+        for label in ["Mark the pivot", "Pin it for me", "Find a face for me"]:
+            tab.click(label)
+        tab.wait_for("document.querySelectorAll('.finds button').length == 1")
+        tab.click("Find a face for me")
+        tab.click("Print this pair")
+        check_both_sizes(tab, "the stage")
+        tab.click("Make your own")
+        tab.click("Print on film")
+        check_both_sizes(tab, "the workshop")
 
 
 if __name__ == "__main__":
