@@ -29,9 +29,11 @@ def pictures(tab, selector):
     return [tab.call("Page.captureScreenshot", clip=clip)["data"] for clip in clips]
 
 
-def check(tab, selector, count):
+def check(tab, count, within="main"):
+    """Each picture or meter looks the same under either theme, while the words follow it."""
+    selector = f"{within} :is([role=img], [role=meter])"
     tab.wait_for(f"document.querySelectorAll({json.dumps(selector)}).length == {count}")
-    for scheme in ["dark"]:
+    for scheme in ["dark", "light"]:
         set_theme(tab, "none", scheme)
         usual, words = pictures(tab, selector), pictures(tab, "h2")
         set_theme(tab, "active", scheme)
@@ -46,14 +48,14 @@ def main():
         for label in ["Mark the pivot", "Pin it for me", "Find a face for me"]:
             tab.click(label)
         tab.wait_for("document.querySelectorAll('.finds button').length == 1")
-        check(tab, ".screen canvas", 1)
+        check(tab, 2)
         tab.click("Make your own")
         tab.wait_for("document.querySelector('.easels:not(.weaving)') != null")
-        check(tab, ".porthole canvas", 2)
+        check(tab, 4)
         tab.click("Print on film")
-        check(tab, ".sheet svg", 1)
+        check(tab, 1, within="dialog")
         tab.click("Large")
-        check(tab, ".sheet svg", 2)
+        check(tab, 2, within="dialog")
 
 
 if __name__ == "__main__":
