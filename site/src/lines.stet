@@ -10,14 +10,15 @@ const bold_margin = 3
 pub data Line { is_ink: Bool, cells: Patch }
 
 // The slender parts of a face, in the order in which they should be given room. Thin ones come
-// first, so a slit comes before the walls beside it. Then it's the longest outline, so a V comes
-// before the wedge between its arms.
+// first, so a slit comes before its walls. Of those, a separate mark comes before a gap beside it
+// that opens onto the ground. Then it's the longest outline, so a V comes before its wedge.
 pub fn lines_of(face: Face, ringed: Face, width: NibWidth) -> List<Line> {
-  slender = narrower_than(face, width + bold_margin)
-  lines = patches_of(face, with_shoulders(face, slender, width))
-  ranked = lines.sorted_by(line => {
+  area = with_shoulders(face, narrower_than(face, width + bold_margin), width)
+  joins = with_shoulders(face, area.inverted(), 1)
+  ranked = patches_of(face, area).sorted_by(line => {
     is_thin = 2 * line.count(((x, y)) => ringed.is_ink(x, y)) > line.size
-    (not is_thin, -line.count(((x, y)) => is_near_outline(face, x, y, 1)))
+    is_joined = line.any(((x, y)) => joins.is_ink(x, y))
+    (not is_thin, is_thin and is_joined, -line.count(((x, y)) => is_near_outline(face, x, y, 1)))
   })
 
   ranked.map(line => Line {

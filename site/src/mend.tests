@@ -123,6 +123,12 @@ test "any lone thin line comes out whole, inked or carved, at any slant and spac
   }
 }
 
+test "two thin lines that are too close to grow apart are run together, and neither goes" {
+  (gap, is_ink) = (each(1..=3), each(true, false))
+  drawn = Face.inked_where((x, y) => 50 <= x < 120 and (80 <= y < 82 or 0 <= y - 82 - gap < 2))
+  expect is_whole(mended(if is_ink { copy drawn } else { drawn.inverted() }, 8), drawn, is_ink)
+}
+
 data Scribble { from: (u8, u8), to: (u8, u8), width: u8, is_ink: Bool }
 
 fn scribbled(take face: Face, scribbles: [Scribble]) -> Face {
