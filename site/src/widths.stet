@@ -94,10 +94,7 @@ proof fn run_is_no_shorter(
 
   spec steps = way.run(after, x, y, side, limit) + 1
   if steps <= way.run(before, x, y, side, limit) {
-    prove way.is_ink_at(before, x, y, side * steps) == before.is_ink(x, y)
-    prove -8 <= side * steps * way.across <= 8 and -8 <= side * steps * way.down <= 8
     keeps_color(before, after, x, y, x + side * steps * way.across, y + side * steps * way.down)
-    keeps_color(before, after, x, y, x, y)
   }
 }
 
