@@ -1,4 +1,6 @@
 import test_tabs { css, open_tab }
+import ./code { to_code }
+import ./judging { checkered }
 import ./looking { open_theater, settle, tone_on_face }
 import ./making { draw_line, open_empty_workshop, open_workshop }
 
@@ -35,6 +37,23 @@ test "the playbill lists the maker's pair once, however often it's tried" {
   tab.click("Try it on the stage")
   expect tab.count(css(".playbill button")) == 5
   expect tab.attribute("Your pair", "aria-pressed") == "true"
+}
+
+test "a second friend's pair takes the place of the first, and isn't solved with it" {
+  set_time_limit(120s)
+  tab = open_theater(address: "/#{to_code(checkered(8, 7))}")
+  for offer in ["Mark the pivot", "Pin it for me", "Find a face for me", "Find a face for me"] {
+    tab.click(offer)
+    settle()
+  }
+
+  expect tab.is_visible("A friend's pair (solved)")
+  tab.visit("/#{to_code(checkered(10, 8))}")
+  settle()
+  expect tab.texts(css(".playbill button"))
+    == ["The Player", "The Fox", "The Demon", "The Fool", "A friend's pair"]
+  expect tab.attribute("A friend's pair", "aria-pressed") == "true"
+  expect tab.texts(css(".cue h2")) == ["Find the pivot"]
 }
 
 test "a broken link says so, and opens the first pair" {

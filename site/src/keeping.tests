@@ -3,7 +3,7 @@ import test_tabs { BrowserTab, css, in_row, open_tab, role }
 import ./code { from_code }
 import ./face { Face, cell_count }
 import ./looking { settle }
-import ./making { color_on_pad, draw_line, open_workshop }
+import ./making { color_on_pad, draw_line, from_middle, open_unmirrored_workshop, open_workshop }
 import ./mend { mended }
 
 with test_tabs
@@ -429,4 +429,45 @@ test "Thicken takes nothing from kept whiskers, and leaves a ring that it can't 
   expect List.filled_by(20, i => after.is_ink(column - 10 + i, 57)).count(it => it) == spacing / 2
   expect buttons(tab) == (if is_cleared { ["Show it again"] } else { ["Thicken", "Keep"] })
   expect print_warnings(tab) == (if is_cleared { [] } else { [print_warning("first")] })
+}
+
+// It's level, centered and 24 mm long, from the 0.8 mm brush, and both faces are otherwise blank.
+fn open_with_kept_line() -> BrowserTab {
+  tab = open_unmirrored_workshop()
+  tab.type("Brush", "2")
+  draw_line(tab, "first", from_middle(-12.0, 0.0), from_middle(12.0, 0.0))
+  tab.click("Keep")
+  tab
+}
+
+// Counts the cells of ink down the middle of the first face.
+fn depth_at_middle(tab: BrowserTab) -> Int {
+  face = first_face(tab)
+  List.filled_by(170, y => face.is_ink(85, y)).count(it => it)
+}
+
+test "Thicken widens a kept line that wider stripes have ringed, and Undo brings it back kept" {
+  set_time_limit(120s)
+  tab = open_with_kept_line()
+  tab.type("Stripe spacing", "12")
+  expect rings(tab).size == 8
+  tab.click("Thicken")
+  expect depth_at_middle(tab) == 6 and notes(tab)[0] == bold
+  tab.click("Undo")
+  expect depth_at_middle(tab) == 2 and rings(tab).size == 8
+  tab.click("Undo")
+  expect tab.texts(css(".slider b"))[1] == "0.8 mm" and notes(tab)[0] == kept
+}
+
+test "keeps that can't be read only bring the rings back, and the line can be kept again" {
+  set_time_limit(120s)
+  tab = open_with_kept_line()
+  drawn = first_face(tab)
+  tab.store(:unsent, "kept", "not what was saved")
+  reload(tab)
+  expect not tab.has_text(css("body"), "couldn't be read")
+  expect first_face(tab) == drawn and rings(tab).size == 8
+  tab.click("Keep")
+  reload(tab)
+  expect notes(tab)[0] == kept
 }

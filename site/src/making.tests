@@ -15,6 +15,16 @@ pub fn open_empty_workshop() -> BrowserTab {
   tab
 }
 
+// Both faces are cleared, and Mirror is off.
+pub fn open_unmirrored_workshop() -> BrowserTab {
+  tab = open_empty_workshop()
+  tab.click("Mirror")
+  tab
+}
+
+// Turns millimeters from the pad's middle into cells from its corner.
+pub fn from_middle(right: F64, down: F64) -> (F64, F64) { (85.0 + right / 0.4, 85.0 + down / 0.4) }
+
 pub fn pad(name: Str) -> Text { css("#pad-{name}") }
 
 // These all count in cells.

@@ -42,6 +42,32 @@ test "help leads through the whole game, and each face's alignment is recorded" 
   expect finds(tab) == ["Still hidden", "Still hidden"]
 }
 
+test "the pair after the last is the first" {
+  set_time_limit(120s)
+  tab = open_theater()
+  tab.click("The Fool")
+  for offer in ["Mark the pivot", "Pin it for me", "Find a face for me", "Find a face for me"] {
+    tab.click(offer)
+    settle()
+  }
+
+  tab.click("Next pair")
+  expect tab.attribute("The Player", "aria-pressed") == "true"
+  expect readings(tab)[0] == "Find the pivot" and tab.is_visible("The Fool (solved)")
+}
+
+test "a face isn't found while one fan is lifted, and is once it's put back" {
+  set_time_limit(120s)
+  tab = open_pinned()
+  tab.click("Green only")
+  tab.type("Angle", "-17")
+  settle()
+  expect readings(tab)[0] == "Only stripes" and finds(tab) == ["Still hidden", "Still hidden"]
+  tab.click("Both")
+  expect readings(tab)[0] == "Comedy"
+  expect finds(tab) == ["Comedy, 17° left Pin 3.3 mm left, 1.1 mm down", "Still hidden"]
+}
+
 test "the right angle finds nothing until the pin is on the marked pivot" {
   set_time_limit(120s)
   tab = open_theater()

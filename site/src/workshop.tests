@@ -1,8 +1,11 @@
-import test_tabs { css, in_row, open_blank_tab, open_tab }
+import test_tabs { BrowserTab, css, in_row, open_blank_tab, open_tab }
 import ./code { to_code }
 import ./design { Design }
 import ./face { Face }
-import ./making { color_on_pad, draw_line, open_empty_workshop, open_workshop, pad, point_on_pad }
+import ./making {
+  color_on_pad, draw_line, from_middle, open_empty_workshop, open_unmirrored_workshop,
+  open_workshop, pad, point_on_pad,
+}
 
 with test_tabs
 
@@ -29,6 +32,38 @@ test "a stroke is one step to undo, and the drawing outlasts a reload" {
   tab.reload()
   tab.click("Make your own")
   expect color_on_pad(tab, "first", 50.0, 90.0) == "ink"
+}
+
+// The dot is 10 mm left of the middle, and the stroke runs down from 10 mm right of it.
+fn dot_and_stroke(tab: BrowserTab) -> Text {
+  places =
+    [(-10.0, 0.0), (10.0, 0.0), (10.0, 10.0), (10.0, 18.0)].map(at => from_middle(at.0, at.1))
+  places.map(((x, y)) => color_on_pad(tab, "first", x, y)).join(" ")
+}
+
+test "the Undo key takes back just a stroke that's under way, and does nothing on the stage" {
+  set_time_limit(120s)
+  tab = open_unmirrored_workshop()
+  draw_line(tab, "first", from_middle(-10.0, 0.0), from_middle(-10.0, 0.0))
+  saved = tab.stored(:unsent, "design")
+  point_on_pad(tab, "first", 110.0, 85.0)
+  tab.pointer_down()
+  point_on_pad(tab, "first", 110.0, 110.0)
+  expect dot_and_stroke(tab) == "ink ink ink paper"
+  tab.press("ctrl+z")
+  point_on_pad(tab, "first", 110.0, 130.0)
+  tab.pointer_up()
+  expect dot_and_stroke(tab) == "ink paper paper paper" and tab.stored(:unsent, "design") == saved
+
+  tab.press("ctrl+z")
+  expect dot_and_stroke(tab) == "paper paper paper paper"
+  tab.press("ctrl+shift+z")
+  expect dot_and_stroke(tab) == "ink paper paper paper"
+
+  tab.click("Find the faces")
+  tab.press("ctrl+z")
+  tab.click("Make your own")
+  expect dot_and_stroke(tab) == "ink paper paper paper"
 }
 
 // Of a browser's areas, only :unsent is sure to be on the disk when it's killed.
