@@ -1,8 +1,8 @@
 import test_tabs { css, open_tab }
 import ./code { to_code }
-import ./judging { checkered }
-import ./looking { open_theater, settle, tone_on_face }
-import ./making { draw_line, open_empty_workshop, open_workshop }
+import ./helpers/tones { checkered }
+import ./helpers/theater_page { open_theater, settle, tone_on_face }
+import ./helpers/workshop_page { draw_line, open_empty_workshop, open_workshop }
 
 with test_tabs
 

@@ -3,7 +3,7 @@ import sha256
 import ./detail { Spacing }
 import ./face { Face }
 import ./geometry { Point, Pose, point, polar }
-import ./judging { Laid, checkered, tones_of }
+import ./helpers/tones { Laid, checkered, tones_of }
 import ./secret { Alignment, Expression }
 
 // Neither face is symmetrical, so a flip or a swap would show.

@@ -1,4 +1,4 @@
-import ./brushing { dab, eyes_and_mouth, ground_for, line }
+import ./helpers/faces { dab, eyes_and_mouth, ground_for, line }
 import ./face { Face }
 import ./geometry { Point, point }
 

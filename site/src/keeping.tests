@@ -2,8 +2,10 @@
 import test_tabs { BrowserTab, css, in_row, open_tab, role }
 import ./code { from_code }
 import ./face { Face, cell_count }
-import ./looking { settle }
-import ./making { color_on_pad, draw_line, from_middle, open_unmirrored_workshop, open_workshop }
+import ./helpers/theater_page { settle }
+import ./helpers/workshop_page {
+  color_on_pad, draw_line, from_middle, open_unmirrored_workshop, open_workshop,
+}
 import ./mend { mended }
 
 with test_tabs

@@ -1,7 +1,7 @@
 import codec
 import json
 import random
-import ./brushing { ground_for }
+import ./helpers/faces { ground_for }
 import ./design { Design }
 import ./face { Face, cell_count, cells_across }
 import ./geometry { Pose, point }

@@ -1,5 +1,5 @@
 import random
-import ./brushing { dab, eyes_and_mouth, ground_for, line }
+import ./helpers/faces { dab, eyes_and_mouth, ground_for, line }
 import ./detail { nib_width, too_fine }
 import ./face { Face, cell_count, cells_across, is_on_pad }
 import ./geometry { Point, Pose, point, polar }

@@ -3,7 +3,7 @@ import test_tabs { BrowserTab, in_row }
 import ./code { from_code }
 import ./face { Face }
 import ./geometry { point }
-import ./making { color_on_pad, draw_line, open_empty_workshop }
+import ./helpers/workshop_page { color_on_pad, draw_line, open_empty_workshop }
 
 with test_tabs
 

@@ -1,9 +1,11 @@
 import test_tabs { BrowserTab, css, in_row, role }
-import ./assembling { Kit }
+import ./helpers/kit { Kit }
 import ./code { to_code }
 import ./face { Face }
-import ./looking { open_theater, settle, tone_on_face }
-import ./making { color_on_pad, draw_line, from_middle, open_unmirrored_workshop, open_workshop }
+import ./helpers/theater_page { open_theater, settle, tone_on_face }
+import ./helpers/workshop_page {
+  color_on_pad, draw_line, from_middle, open_unmirrored_workshop, open_workshop,
+}
 import ./masks { Act, sample_design }
 import ./outlines { outlines_of }
 

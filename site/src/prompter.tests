@@ -1,5 +1,5 @@
 import test_tabs { BrowserTab, css, wait }
-import ./looking { drag, open_theater, screen, settle }
+import ./helpers/theater_page { drag, open_theater, screen, settle }
 
 with test_tabs
 

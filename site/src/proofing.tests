@@ -1,6 +1,6 @@
 import test_tabs { css, in_row, role }
-import ./looking { settle, tone_of }
-import ./making { color_on_pad, draw_line, open_empty_workshop }
+import ./helpers/theater_page { settle, tone_of }
+import ./helpers/workshop_page { color_on_pad, draw_line, open_empty_workshop }
 
 with test_tabs
 

@@ -1,6 +1,6 @@
 import random
-import ./brushing { line }
-import ./judging { from_pivot }
+import ./helpers/faces { line }
+import ./helpers/tones { from_pivot }
 
 // A plain model: how much of a square is ink, added up cell by cell. Lengths are in cells.
 fn ink_share(face: Face, middle: Point, width: F64) -> F64 {

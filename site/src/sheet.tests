@@ -1,10 +1,10 @@
 // The sheet, from the maker's side. Lengths are in millimeters.
-import ./assembling { Kit, Piece }
+import ./helpers/kit { Kit, Piece }
 import ./geometry { Point, point, polar }
-import ./judging { checkered }
+import ./helpers/tones { checkered }
 import ./masks { sample_design }
 import ./outlines { outlines_of }
-import ./plotting { half_line }
+import ./helpers/printer { half_line }
 import ./print_size { PrintSize }
 
 fn kit_of(size: PrintSize, outlines: Outlines, secret: Secret, names: (Text, Text)? = none) -> Kit {

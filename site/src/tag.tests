@@ -1,5 +1,5 @@
 import ./face { Face }
-import ./judging { checkered }
+import ./helpers/tones { checkered }
 
 fn with_cell_changed(take face: Face) -> Face {
   face.set(85, 85, not face.is_ink(85, 85))

@@ -1,5 +1,5 @@
 import test_tabs { BrowserTab, css, role, wait }
-import ./looking { drag, open_theater, screen, settle, tone_at, tone_on_face }
+import ./helpers/theater_page { drag, open_theater, screen, settle, tone_at, tone_on_face }
 
 with test_tabs
 

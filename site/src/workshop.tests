@@ -2,7 +2,7 @@ import test_tabs { BrowserTab, css, in_row, open_blank_tab, open_tab }
 import ./code { to_code }
 import ./design { Design }
 import ./face { Face }
-import ./making {
+import ./helpers/workshop_page {
   color_on_pad, draw_line, from_middle, open_empty_workshop, open_unmirrored_workshop,
   open_workshop, pad, point_on_pad,
 }

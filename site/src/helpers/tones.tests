@@ -1,12 +1,12 @@
 // Helpers with which tests judge how well an overlay shows a face. Their measurements are written
 // out, so that a slip in the program's own can't move both sides.
 import random
-import ./design { Design, Films }
-import ./detail { Spacing }
-import ./face { Face, is_on_pad }
-import ./film { Placement }
-import ./geometry { Point, Pose, point }
-import ./secret { Alignment }
+import ../design { Design, Films }
+import ../detail { Spacing }
+import ../face { Face, is_on_pad }
+import ../film { Placement }
+import ../geometry { Point, Pose, point }
+import ../secret { Alignment }
 
 // A place on the pad, which is given in cells, in dots from the pivot.
 pub fn from_pivot(on_pad: Point) -> Point { point(4.0 * on_pad.x - 340.0, 4.0 * on_pad.y - 970.0) }

@@ -4,7 +4,7 @@ import ./design { Design }
 import ./detail { Spacing }
 import ./face { Face, is_on_pad }
 import ./geometry { point, polar }
-import ./judging { from_pivot, is_near_outline }
+import ./helpers/tones { from_pivot, is_near_outline }
 import ./masks { Act, sample_design }
 import ./secret { Expression }
 import ./shading { shading_of }

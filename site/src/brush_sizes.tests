@@ -1,7 +1,7 @@
 // The warning and Thicken, from the maker's side: marks are made with the real brush, at any slant,
 // in ink and with the eraser, and are judged only by the size of the brush.
 import random
-import ./brushing { dab, ground_for, line }
+import ./helpers/faces { dab, ground_for, line }
 import ./detail { Gauge, Spacing, too_fine }
 import ./face { Face }
 import ./geometry { Point, Pose, point, polar }
@@ -79,7 +79,7 @@ test "a lone dot or line from a brush under two stripes wide is reported" (seed:
   })
 }
 
-// The cells can't tell this line from a wider one. showing.tests has it show in the fans.
+// The cells can't tell this line from a wider one. finest_lines.tests has it show in the fans.
 fn Trial.may_pass(self, brush: F64) -> Bool {
   is_near_diagonal = (@pose.tilt.floor_mod(90.0) - 45.0).abs() < 9.0
   [8, 14].has(@spacing) and brush > @two_stripes() - 0.6 and is_near_diagonal

@@ -1,6 +1,6 @@
 // Helpers with which tests draw without a page. They count in millimeters from the pad's middle.
-import ./face { Face }
-import ./geometry { Point, point }
+import ../face { Face }
+import ../geometry { Point, point }
 
 const millimeters_per_cell = 0.4
 

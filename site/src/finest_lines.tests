@@ -1,11 +1,11 @@
 // What passes the warning really shows in the fans.
 import random
-import ./brushing { ground_for }
+import ./helpers/faces { ground_for }
 import ./design { Design }
 import ./detail { Gauge, Spacing }
 import ./face { Face }
 import ./geometry { Point, Pose, point, polar }
-import ./judging { Laid, from_pivot }
+import ./helpers/tones { Laid, from_pivot }
 import ./secret { Expression }
 
 // Lengths are in cells, and a line runs along its pose's y axis.

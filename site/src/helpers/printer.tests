@@ -1,7 +1,7 @@
 // A stand-in for a printer, with which tests read an SVG as ink on a page, in millimeters. It knows
 // only as much SVG as the sheet needs, and panics at the rest, so that no change is passed over.
 import html
-import ./geometry { Point, Pose, point, polar }
+import ../geometry { Point, Pose, point, polar }
 
 // No line's ink reaches further than this from its middle.
 pub const half_line = 0.15

@@ -1,7 +1,7 @@
 // The stage on a touch screen. A finger on the stage moves a fan, so the page has to scroll
 // elsewhere.
 import test_tabs { BrowserTab, css, open_blank_tab }
-import ./looking { screen, settle }
+import ./helpers/theater_page { screen, settle }
 
 with test_tabs
 

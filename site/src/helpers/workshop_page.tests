@@ -1,6 +1,6 @@
 // Helpers with which page tests draw.
 import test_tabs { BrowserTab, css, in_row }
-import ./looking { open_theater }
+import ./theater_page { open_theater }
 
 pub fn open_workshop() -> BrowserTab {
   tab = open_theater()

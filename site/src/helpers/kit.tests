@@ -1,10 +1,10 @@
 // Helpers with which tests build the kit as a maker would: it's cut out, pinned and turned by
 // nothing but its own marks. Lengths are in millimeters.
-import ./design { Design }
-import ./geometry { Point, Pose, point }
-import ./judging { tones_of }
-import ./plotting { Label, Line, Outline, Printout, Ring, printed }
-import ./secret { Expression }
+import ../design { Design }
+import ../geometry { Point, Pose, point }
+import ./tones { tones_of }
+import ./printer { Label, Line, Outline, Printout, Ring, printed }
+import ../secret { Expression }
 
 // What is inside one cutting line.
 pub data Piece {
@@ -50,9 +50,9 @@ pub fn Piece.pose(self) -> Pose {
 
 // How near all the ink but the stripes comes to a point.
 pub fn Piece.room_around(self, at: Point) -> F64 {
-  distances = [@cut.distance_to(at) - plotting.half_line]
+  distances = [@cut.distance_to(at) - printer.half_line]
     + @rings.map(ring => ring.middle.distance_to(at) - ring.outer)
-    + @rim_marks.map(mark => mark.distance_to(at) - plotting.half_line)
+    + @rim_marks.map(mark => mark.distance_to(at) - printer.half_line)
     + @labels.map(label => label.box.distance_to(at))
   distances.min() else panic("there is a cutting line")
 }
