@@ -1,5 +1,6 @@
 // The fine detail on one face that its maker has chosen to keep. It's recorded cell by cell, so
 // that fine detail that's drawn later is still ringed.
+import ./area { Area }
 import ./detail { Gauge, Spacing, nib_width, too_fine }
 import ./face { Face, cell_count, cells_across }
 import ./patches { is_near_outline, patches_of }
@@ -97,7 +98,7 @@ pub fn Kept.left_on(self, face: Face, spacing: Spacing) -> Kept {
       and [spacing, pass.spacing].any(it => gauges[(it - 6) / 2].is_too_fine(face, x, y))
   })
 
-  details = @details_of(face, Face { cells: fine })
+  details = @details_of(face, Area { cells: fine })
   passes = List.filled_by(cell_count, i => {
     pass = try @passes[i]
     if fine[i] or (pass.is_ink == face.cells[i] and details.cells[i]) { some(pass) } else { none }
@@ -107,16 +108,15 @@ pub fn Kept.left_on(self, face: Face, spacing: Spacing) -> Kept {
 }
 
 // The kept cells that are joined to a fine one, short of any that are buried deep in a bold mark.
-fn Kept.details_of(self, face: Face, fine: Face) -> Face {
-  area = Face.inked_where((x, y) => {
+fn Kept.details_of(self, face: Face, fine: Area) -> Area {
+  area = Area.on_pad_where((x, y) => {
     pass = @passes[y * cells_across + x] else return false
     pass.is_ink == face.is_ink(x, y) and is_near_outline(face, x, y, nib_width(pass.spacing))
   })
 
-  var details = Face.blank()
+  var details = Area.empty()
   for patch in patches_of(face, area) {
-    if not patch.any(((x, y)) => fine.is_ink(x, y)) { continue }
-    for (x, y) in patch { details.set(x, y, true) }
+    if patch.any(((x, y)) => fine.has(x, y)) { details.add_all(patch) }
   }
 
   details

@@ -1,22 +1,20 @@
 // Thickens the parts of a drawing that are too fine for the stripes.
+import ./area { Area, Patch }
 import ./detail { Gauge, NibWidth, Spacing }
 import ./face { Face, cell_count, cells_across, is_on_pad }
 import ./kept { Kept }
 import ./lines { Line, lines_of }
-import ./patches { cells_around, dot, marks_clear_of, touches, union, with_shoulders, without }
-
-// The cells that the nib covers, at one place.
-type Stamp = List<(Int, Int)>
+import ./patches { cells_around, dot, marks_clear_of, with_shoulders }
 
 // Says which cells are ringed as the face changes, and sees that no kept cell is changed.
-type Judge { gauge: Gauge, kept: Face }
+type Judge { gauge: Gauge, kept: Area }
 
 fn Judge.is_ringed(self, face: Face, x: Int, y: Int) -> Bool {
-  not @kept.is_ink(x, y) and @gauge.is_too_fine(face, x, y)
+  not @kept.has(x, y) and @gauge.is_too_fine(face, x, y)
 }
 
-fn Judge.ringed(self, face: Face) -> Face {
-  Face {
+fn Judge.ringed(self, face: Face) -> Area {
+  Area {
     cells: List.filled_by(cell_count, i => @is_ringed(face, i % cells_across, i / cells_across)),
   }
 }
@@ -25,7 +23,7 @@ fn Judge.ringed(self, face: Face) -> Face {
 fn Judge.set(self, edit face: Face, x: Int, y: Int, is_ink: Bool) {
   claim @allows(old face, face)
 
-  if not @kept.is_ink(x, y) { face.set(x, y, is_ink) }
+  if not @kept.has(x, y) { face.set(x, y, is_ink) }
 }
 
 spec fn Judge.allows(self, before: Face, after: Face) -> Bool {
@@ -38,13 +36,13 @@ pub fn mended(take face: Face, spacing: Spacing, kept: Kept = Kept.nothing()) ->
     not kept.covers(old face, spacing, i) or result.cells[i] == (old face).cells[i]
   }
 
-  kept_area = Face { cells: List.filled_by(cell_count, i => kept.covers(face, spacing, i)) }
+  kept_area = Area { cells: List.filled_by(cell_count, i => kept.covers(face, spacing, i)) }
   judge = Judge { gauge: Gauge(spacing), kept: kept_area }
   (ringed, width) = (judge.ringed(face), judge.gauge.width)
 
   // The bold roots that join what was kept to the rest of its mark are spared throughout.
-  roots = without(with_shoulders(face, judge.kept, width), ringed)
-  var spared = union(area_to_spare(face, ringed, width), roots)
+  roots = with_shoulders(face, judge.kept, width).without(ringed)
+  var spared = area_to_spare(face, ringed, width).union(roots)
   make_room(edit face, judge, edit spared, ringed)
   for line in lines_of(face, judge.ringed(face), width) {
     invariant judge.allows(old face, face)
@@ -57,27 +55,27 @@ pub fn mended(take face: Face, spacing: Spacing, kept: Kept = Kept.nothing()) ->
   // If a detail was too hemmed in to grow or go, a mark has to give way to clear the warning. What
   // was kept never does, so a ring may stay.
   left = judge.ringed(face)
-  if not left.is_blank() { thicken(edit face, judge, without(roots, left)) }
+  if not left.is_empty() { thicken(edit face, judge, roots.without(left)) }
   face
 }
 
 // This rounds off ragged edges as well, and spares no mark.
 pub fn smoothed(take face: Face, spacing: Spacing) -> Face {
-  thicken(edit face, Judge { gauge: Gauge.strict(spacing), kept: Face.blank() }, Face.blank())
+  thicken(edit face, Judge { gauge: Gauge.strict(spacing), kept: Area.empty() }, Area.empty())
   face
 }
 
 // Each mark that has no ring is spared. So is the room that the nib has around it, since a gap that
 // was pinched there would be filled in.
-fn area_to_spare(face: Face, ringed: Face, width: NibWidth) -> Face {
+fn area_to_spare(face: Face, ringed: Area, width: NibWidth) -> Area {
   marks = marks_clear_of(face, ringed)
   var spared = copy marks
   for y in 0..cells_across {
     for x in 0..cells_across {
-      if marks.is_ink(x, y) or not touches(marks, x, y) { continue }
+      if marks.has(x, y) or not marks.touches(x, y) { continue }
       for stamp in stamps_over(width, x, y) {
         if stamp.all(cell => face.is_ink(cell.0, cell.1) == face.is_ink(x, y)) {
-          spare(edit spared, stamp)
+          spared.add_all(stamp)
         }
       }
     }
@@ -88,27 +86,27 @@ fn area_to_spare(face: Face, ringed: Face, width: NibWidth) -> Face {
 
 // Clears a nib's width around what was kept of ringed detail, which would otherwise be run together
 // with it. That stops short of where a ringed line meets it, so as not to cut that.
-fn make_room(edit face: Face, judge: Judge, edit spared: Face, ringed: Face) {
+fn make_room(edit face: Face, judge: Judge, edit spared: Area, ringed: Area) {
   claim judge.allows(old face, face)
 
   width = judge.gauge.width
-  joints = Face.inked_where((x, y) => {
-    judge.kept.is_ink(x, y)
+  joints = Area.on_pad_where((x, y) => {
+    judge.kept.has(x, y)
       and cells_around(x, y, 1)
-        .any(it => ringed.is_ink(it.0, it.1) and face.is_ink(it.0, it.1) == face.is_ink(x, y))
+        .any(it => ringed.has(it.0, it.1) and face.is_ink(it.0, it.1) == face.is_ink(x, y))
   })
 
   for y in 0..cells_across {
     for x in 0..cells_across {
-      if not judge.kept.is_ink(x, y) { continue }
-      if cells_around(x, y, width).any(it => joints.is_ink(it.0, it.1)) { continue }
+      if not judge.kept.has(x, y) { continue }
+      if cells_around(x, y, width).any(it => joints.has(it.0, it.1)) { continue }
       is_ink = face.is_ink(x, y)
       for (across, down) in cells_around(x, y, width) {
-        if ringed.is_ink(across, down) and not spared.is_ink(across, down) {
+        if ringed.has(across, down) and not spared.has(across, down) {
           judge.set(edit face, across, down, not is_ink)
         }
 
-        if face.is_ink(across, down) != is_ink { spared.set(across, down, true) }
+        if face.is_ink(across, down) != is_ink { spared.add(across, down) }
       }
     }
   }
@@ -116,7 +114,7 @@ fn make_room(edit face: Face, judge: Judge, edit spared: Face, ringed: Face) {
 
 // Widens a line until it has no ring, and spares it from then on. Otherwise the ragged edge that
 // this leaves on the ground would be widened in its turn, back into the line.
-fn grow(edit face: Face, judge: Judge, edit spared: Face, line: Line) {
+fn grow(edit face: Face, judge: Judge, edit spared: Area, line: Line) {
   claim judge.allows(old face, face)
 
   // Widening one cell can ring another. Each stamp spares a cell that wasn't, so this has to end.
@@ -126,19 +124,17 @@ fn grow(edit face: Face, judge: Judge, edit spared: Face, line: Line) {
     for (x, y) in line.cells {
       if face.is_ink(x, y) != line.is_ink or not judge.is_ringed(face, x, y) { continue }
       stamp = widen(edit face, judge, edit spared, x, y) else continue
-      spare(edit spared, stamp)
+      spared.add_all(stamp)
       is_growing = true
     }
   }
 
   for (x, y) in line.cells {
-    if face.is_ink(x, y) == line.is_ink and not judge.is_ringed(face, x, y) {
-      spared.set(x, y, true)
-    }
+    if face.is_ink(x, y) == line.is_ink and not judge.is_ringed(face, x, y) { spared.add(x, y) }
   }
 }
 
-fn thicken(edit face: Face, judge: Judge, take spared: Face) {
+fn thicken(edit face: Face, judge: Judge, take spared: Area) {
   claim judge.allows(old face, face)
 
   // Gaps go first, so that a light line on a dark mask is widened and not filled in.
@@ -159,7 +155,7 @@ fn thicken(edit face: Face, judge: Judge, take spared: Face) {
   }
 }
 
-fn widen_all(edit face: Face, judge: Judge, edit spared: Face, is_ink: Bool) {
+fn widen_all(edit face: Face, judge: Judge, edit spared: Area, is_ink: Bool) {
   claim judge.allows(old face, face)
 
   for y in 0..cells_across {
@@ -171,9 +167,9 @@ fn widen_all(edit face: Face, judge: Judge, edit spared: Face, is_ink: Bool) {
   }
 }
 
-// Stamps the nib over a cell, in the cell's own color. If there's no room for that, the cell is
+// Patchs the nib over a cell, in the cell's own color. If there's no room for that, the cell is
 // stamped out with the other color, for good.
-fn widen(edit face: Face, judge: Judge, edit spared: Face, x: Int, y: Int) -> Stamp? {
+fn widen(edit face: Face, judge: Judge, edit spared: Area, x: Int, y: Int) -> Patch? {
   claim judge.allows(old face, face)
 
   (is_ink, stamps) = (face.is_ink(x, y), stamps_over(judge.gauge.width, x, y))
@@ -184,32 +180,28 @@ fn widen(edit face: Face, judge: Judge, edit spared: Face, x: Int, y: Int) -> St
 
   stamp = try least_change(face, judge, spared, stamps, not is_ink)
   paint(edit face, judge, stamp, not is_ink)
-  spare(edit spared, stamp)
+  spared.add_all(stamp)
   stamp
 }
 
 // Leaves out any stamp that would change a cell that's kept, spared or off the pad.
-fn least_change(face: Face, judge: Judge, spared: Face, stamps: [Stamp], is_ink: Bool) -> Stamp? {
+fn least_change(face: Face, judge: Judge, spared: Area, stamps: [Patch], is_ink: Bool) -> Patch? {
   allowed = stamps.filter(stamp => stamp.all(((x, y)) => {
     face.is_ink(x, y) == is_ink
-      or (is_on_pad(x, y) and not judge.kept.is_ink(x, y) and not spared.is_ink(x, y))
+      or (is_on_pad(x, y) and not judge.kept.has(x, y) and not spared.has(x, y))
   }))
 
   allowed.min_by(stamp => stamp.count(((x, y)) => face.is_ink(x, y) != is_ink))
 }
 
-fn paint(edit face: Face, judge: Judge, stamp: Stamp, is_ink: Bool) {
+fn paint(edit face: Face, judge: Judge, stamp: Patch, is_ink: Bool) {
   claim judge.allows(old face, face)
 
   for (x, y) in stamp { judge.set(edit face, x, y, is_ink) }
 }
 
-fn spare(edit spared: Face, stamp: Stamp) {
-  for (x, y) in stamp { spared.set(x, y, true) }
-}
-
 // Each way of setting the nib so that it covers a cell.
-fn stamps_over(width: NibWidth, x: Int, y: Int) -> List<Stamp> {
+fn stamps_over(width: NibWidth, x: Int, y: Int) -> List<Patch> {
   nib = dot(width)
   nib.map(tip => nib.map(cell => (x + cell.0 - tip.0, y + cell.1 - tip.1)))
 }

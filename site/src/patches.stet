@@ -1,24 +1,9 @@
-// Tells a drawing's separate marks apart. An area of the pad is a Face with ink on just that area.
+// Finds the parts of a drawing that are joined together by cells of one color.
+import ./area { Area, Patch, neighborhood }
 import ./face { Face, cells_across, is_in_disc, is_on_pad }
 
-const steps = [(-1, -1), (0, -1), (1, -1), (-1, 0), (0, 0), (1, 0), (-1, 1), (0, 1), (1, 1)]
-
-pub type Patch = List<(Int, Int)>
-
-pub fn union(area: Face, other: Face) -> Face {
-  Face.inked_where((x, y) => area.is_ink(x, y) or other.is_ink(x, y))
-}
-
-pub fn without(area: Face, other: Face) -> Face {
-  Face.inked_where((x, y) => area.is_ink(x, y) and not other.is_ink(x, y))
-}
-
-pub fn touches(area: Face, x: Int, y: Int) -> Bool {
-  steps.any(step => area.is_ink(x + step.0, y + step.1))
-}
-
 // The square of cells that are within `reach` of this one, both across and down.
-pub fn cells_around(x: Int, y: Int, reach: Int) -> List<(Int, Int)> {
+pub fn cells_around(x: Int, y: Int, reach: Int) -> Patch {
   width = 2 * reach + 1
   List.filled_by(width * width, i => (x - reach + i % width, y - reach + i / width))
 }
@@ -35,11 +20,11 @@ pub fn dot(width: Int) -> Patch {
 
 // The area of all the marks that don't touch `ringed`. A mark is a connected patch of either color,
 // other than the paper that runs off the pad.
-pub fn marks_clear_of(face: Face, ringed: Face) -> Face {
-  var marks = Face.blank().inverted()
+pub fn marks_clear_of(face: Face, ringed: Area) -> Area {
+  var marks = Area.whole_pad()
   for y in 0..cells_across {
     for x in 0..cells_across {
-      if marks.is_ink(x, y) and (touches(ringed, x, y) or runs_off(face, x, y)) {
+      if marks.has(x, y) and (ringed.touches(x, y) or runs_off(face, x, y)) {
         _ = remove_patch(edit marks, face, x, y)
       }
     }
@@ -49,42 +34,41 @@ pub fn marks_clear_of(face: Face, ringed: Face) -> Face {
 }
 
 fn runs_off(face: Face, x: Int, y: Int) -> Bool {
-  not face.is_ink(x, y) and steps.any(step => not is_on_pad(x + step.0, y + step.1))
+  not face.is_ink(x, y) and neighborhood.any(it => not is_on_pad(x + it.0, y + it.1))
 }
 
 // Splits an area into its connected patches of either color.
-pub fn patches_of(face: Face, take area: Face) -> List<Patch> {
+pub fn patches_of(face: Face, take area: Area) -> List<Patch> {
   var patches = List<Patch>()
   for y in 0..cells_across {
     for x in 0..cells_across {
-      if area.is_ink(x, y) { patches.push(remove_patch(edit area, face, x, y)) }
+      if area.has(x, y) { patches.push(remove_patch(edit area, face, x, y)) }
     }
   }
 
   patches
 }
 
-fn remove_patch(edit area: Face, face: Face, start_x: Int, start_y: Int) -> Patch {
+fn remove_patch(edit area: Area, face: Face, start_x: Int, start_y: Int) -> Patch {
   is_ink = face.is_ink(start_x, start_y)
   var patch = Patch(), waiting: Patch = [(start_x, start_y)]
   while waiting.pop() is some((x, y)) {
-    if area.is_ink(x, y) and face.is_ink(x, y) == is_ink {
-      area.set(x, y, false)
+    if area.has(x, y) and face.is_ink(x, y) == is_ink {
+      area.remove(x, y)
       patch.push((x, y))
-      for step in steps { waiting.push((x + step.0, y + step.1)) }
+      for (across, down) in neighborhood { waiting.push((x + across, y + down)) }
     }
   }
 
   patch
 }
 
-// An area, with all that can be reached from it in this many steps without changing color.
-pub fn with_shoulders(face: Face, take area: Face, reach: Int) -> Face {
+// An area, with all that can be reached from it in this many moves without changing color.
+pub fn with_shoulders(face: Face, take area: Area, reach: Int) -> Area {
   for _ in 0..reach {
-    area = Face.inked_where((x, y) => {
-      steps.any(
-        it => area.is_ink(x + it.0, y + it.1)
-          and face.is_ink(x + it.0, y + it.1) == face.is_ink(x, y)
+    area = Area.on_pad_where((x, y) => {
+      neighborhood.any(
+        it => area.has(x + it.0, y + it.1) and face.is_ink(x + it.0, y + it.1) == face.is_ink(x, y)
       )
     })
   }
