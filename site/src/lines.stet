@@ -10,22 +10,33 @@ const bold_margin = 3
 // Its cells are in rows from the top.
 pub data Line { is_ink: Bool, cells: Patch }
 
-// The slender parts of a face, in the order in which they should be given room. Thin ones come
-// first, so a slit comes before its walls. Of those, a separate mark comes before a gap beside it
-// that opens onto the ground. Then it's the longest outline, so a V comes before its wedge.
-pub fn lines_of(face: Face, ringed: Area, width: NibWidth) -> List<Line> {
-  area = with_shoulders(face, narrower_than(face, width + bold_margin), width)
-  joins = with_shoulders(face, Area.whole_pad().without(area), 1)
-  ranked = patches_of(face, area).sorted_by(line => {
-    is_thin = 2 * line.count(((x, y)) => ringed.has(x, y)) > line.size
-    is_joined = line.any(((x, y)) => joins.has(x, y))
-    (not is_thin, is_thin and is_joined, -line.count(((x, y)) => is_near_outline(face, x, y, 1)))
-  })
+// Lines are given room in this order. Thin ones, which are mostly ringed, come first, so a slit comes
+// before its walls. A joined one runs on into something bolder of its own color, so a separate mark
+// comes before a gap beside it that opens onto the ground.
+type Kind = thin_and_separate | thin_and_joined | thick
 
-  ranked.map(line => Line {
+// The slender parts of a face, in the order in which they should be given room. Among lines of one
+// kind the longest outline comes first, so a V comes before its wedge.
+pub fn lines_of(face: Face, ringed: Area, width: NibWidth) -> List<Line> {
+  slender = with_shoulders(face, narrower_than(face, width + bold_margin), width)
+  joins = with_shoulders(face, Area.whole_pad().without(slender), 1)
+  in_order = patches_of(face, slender)
+    .sorted_by(line => (Int(kind_of(line, ringed, joins)), -outline_length(face, line)))
+
+  in_order.map(line => Line {
     is_ink: face.is_ink(line[0].0, line[0].1),
     cells: line.sorted_by(((x, y)) => (y, x)),
   })
+}
+
+fn kind_of(line: Patch, ringed: Area, joins: Area) -> Kind {
+  is_thin = 2 * line.count(((x, y)) => ringed.has(x, y)) > line.size
+  if not is_thin { return :thick }
+  if line.any(((x, y)) => joins.has(x, y)) { :thin_and_joined } else { :thin_and_separate }
+}
+
+fn outline_length(face: Face, line: Patch) -> Int {
+  line.count(((x, y)) => is_near_outline(face, x, y, 1))
 }
 
 // The area that a round dot can't cover without also covering the other color.

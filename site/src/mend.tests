@@ -5,6 +5,7 @@ import ./face { Face, cell_count, cells_across, is_on_pad }
 import ./geometry { Point, Pose, point, polar }
 import ./kept { Kept }
 import ./masks { blank_mask }
+import ./patches { cells_around }
 
 test "a thin line or gap is widened to two stripes, and no further" {
   is_ink = each(true, false)
