@@ -5,8 +5,8 @@ import ./code { from_code, to_code }
 import ./design { Design }
 import ./face { Face, cells_across, mirrored }
 import ./geometry { Point, point }
-import ./keeps { Keeps }
-import ./kept { Standing }
+import ./saved_keeps { SavedKeeps }
+import ./kept_cells { Standing }
 import ./masks { sample_design }
 import ./mend { mended }
 import ./secret { Expression }
@@ -29,7 +29,7 @@ type Stroke { pointer: Int, expression: Expression, face: Face, last: Point }
 type SavedCode = Text where it.is_empty() or from_code(it) is not none
 
 // A step remembers what was kept, so that a detail that Undo brings back comes back kept.
-type Step { code: Text, keeps: Keeps }
+type Step { code: Text, keeps: SavedKeeps }
 
 pub var brush = Brush {}
 var stroke: Stroke? = none
@@ -51,7 +51,7 @@ pub live can_undo = @history.can_undo()
 pub live can_redo = @history.can_redo()
 
 // Keeping is no part of the design, so it has a slot of its own.
-live saved_keeps = storage.slot("kept", Keeps.nothing(), area: :unsent)
+live saved_keeps = storage.slot("kept", SavedKeeps.nothing(), area: :unsent)
 pub live keeps = @saved_keeps.value
 
 live first_standings = @keeps.on(:first).standings(@design.first, @design.spacing)
@@ -92,14 +92,14 @@ pub fn thicken(expression: Expression) {
   set_face(expression, face, still_kept: copy @keeps)
 }
 
-pub fn set_face(expression: Expression, face: Face, still_kept: Keeps = Keeps.nothing()) {
+pub fn set_face(expression: Expression, face: Face, still_kept: SavedKeeps = SavedKeeps.nothing()) {
   var next = copy @design
   edit replaced = next.face(expression)
   replaced = face
   set_design(next, still_kept: still_kept)
 }
 
-pub fn set_design(next: Design, still_kept: Keeps = Keeps.nothing()) {
+pub fn set_design(next: Design, still_kept: SavedKeeps = SavedKeeps.nothing()) {
   @stroke = none
   if next == @design { return }
   @history.record(current_step())
@@ -108,7 +108,7 @@ pub fn set_design(next: Design, still_kept: Keeps = Keeps.nothing()) {
 
 fn current_step() -> Step { Step { code: @saved_code, keeps: @keeps } }
 
-fn save(code: Str, kept_earlier: Keeps) {
+fn save(code: Str, kept_earlier: SavedKeeps) {
   before = copy @design
 
   // allow(slow-guard): reading a code back takes little time, and nothing unreadable gets saved.

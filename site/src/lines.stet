@@ -10,9 +10,9 @@ const bold_margin = 3
 // Its cells are in rows from the top.
 pub data Line { is_ink: Bool, cells: Patch }
 
-// Lines are given room in this order. Thin ones, which are mostly ringed, come first, so a slit comes
-// before its walls. A joined one runs on into something bolder of its own color, so a separate mark
-// comes before a gap beside it that opens onto the ground.
+// Lines are given room in this order. Thin ones, which are mostly ringed, come first, so a slit
+// comes before its walls. A joined one runs on into something bolder of its own color, so a
+// separate mark comes before a gap beside it that opens onto the ground.
 type Kind = thin_and_separate | thin_and_joined | thick
 
 // The slender parts of a face, in the order in which they should be given room. Among lines of one

@@ -10,12 +10,12 @@
 import ./area { Area }
 import ./detail { Gauge, NibWidth, Spacing }
 import ./face { Face, cell_count, cells_across }
-import ./kept { Kept }
+import ./kept_cells { KeptCells }
 import ./lines { Line, lines_of }
 import ./patches { cells_around, marks_clear_of, with_shoulders }
 import ./workpiece { Workpiece, nib_places }
 
-pub fn mended(face: Face, spacing: Spacing, kept: Kept = Kept.nothing()) -> Face {
+pub fn mended(face: Face, spacing: Spacing, kept: KeptCells = KeptCells.nothing()) -> Face {
   // No kept ink is rubbed out, and no kept gap is filled.
   claim every i in 0..cell_count {
     not kept.covers(face, spacing, i) or result.cells[i] == face.cells[i]

@@ -3,7 +3,7 @@ import ./helpers/faces { dab, eyes_and_mouth, ground_for, line }
 import ./detail { nib_width, too_fine }
 import ./face { Face, cell_count, cells_across, is_on_pad }
 import ./geometry { Point, Pose, point, polar }
-import ./kept { Kept }
+import ./kept_cells { KeptCells }
 import ./masks { blank_mask }
 import ./patches { cells_around }
 
@@ -161,14 +161,14 @@ fn cat(is_ink: Bool) -> Face {
   face
 }
 
-fn is_cleared(face: Face, spacing: Spacing, kept: Kept) -> Bool {
-  not kept.left_on(face, spacing).standings(face, spacing).has(:ringed)
+fn is_cleared(face: Face, spacing: Spacing, kept: KeptCells) -> Bool {
+  not kept.without_stale(face, spacing).standings(face, spacing).has(:ringed)
 }
 
 test "kept whiskers are exactly as they were when a later line is thickened, joined to them or not" {
   (is_ink, start) = (each(true, false), each(3.0, 12.0))
   var face = cat(is_ink)
-  kept = Kept.nothing().with_all(face, 8)
+  kept = KeptCells.nothing().with_all(face, 8)
   line(edit face, point(0.0, start), point(0.0, 24.0), 0.8, is_ink: is_ink)
   after = mended(face, 8, kept: kept)
   expect is_cleared(after, 8, kept) and count_across(after, 130, is_ink) == 4
@@ -192,7 +192,7 @@ test "a thin line grows away from a kept one beside it, though both hang from th
   var face = ground_for(is_ink)
   line(edit face, point(-8.0, -8.0), point(8.0, -8.0), 4.0, is_ink: is_ink)
   line(edit face, point(2.4 * F64(side), -8.0), point(2.4 * F64(side), 8.0), 0.8, is_ink: is_ink)
-  kept = Kept.nothing().with_all(face, 8)
+  kept = KeptCells.nothing().with_all(face, 8)
   line(edit face, point(0.0, -8.0), point(0.0, 8.0), 0.8, is_ink: is_ink)
   expect middle_row(mended(face, 8, kept: kept), side, is_ink) == "..####....##.........."
 }
@@ -201,7 +201,7 @@ test "a thin line that crowds a kept one moves off or goes, and isn't run togeth
   (gap, side, is_ink) = (each(1..=3), each(-1, 1), each(true, false))
   var face = ground_for(is_ink)
   line(edit face, point(0.0, -8.0), point(0.0, 8.0), 0.8, is_ink: is_ink)
-  (kept, x) = (Kept.nothing().with_all(face, 8), 0.4 * F64(side * (gap + 2)))
+  (kept, x) = (KeptCells.nothing().with_all(face, 8), 0.4 * F64(side * (gap + 2)))
   line(edit face, point(x, -6.0), point(x, 6.0), 0.8, is_ink: is_ink)
   expect middle_row(mended(face, 8, kept: kept), side, is_ink)
     == (if gap == 3 { "....##....####........" } else { "....##................" })
@@ -212,7 +212,7 @@ test "a line that crosses a kept one is thickened on both sides, and leaves that
   (slant, is_ink) = (each(0, 1), each(true, false))
   var face = ground_for(is_ink)
   line(edit face, point(0.0, -16.0), point(0.0, 16.0), 0.8, is_ink: is_ink)
-  (kept, end) = (Kept.nothing().with_all(face, 8), point(12.0, 12.0 * F64(slant)))
+  (kept, end) = (KeptCells.nothing().with_all(face, 8), point(12.0, 12.0 * F64(slant)))
   line(edit face, end.times(-1.0), end, 0.8, is_ink: is_ink)
   after = mended(face, 8, kept: kept)
   expect is_cleared(after, 8, kept)
@@ -231,7 +231,7 @@ test "a line that carries on from a kept one is thickened, and stays joined to i
   is_ink = each(true, false)
   var face = ground_for(is_ink)
   line(edit face, point(0.0, -12.0), point(0.0, 0.0), 0.8, is_ink: is_ink)
-  kept = Kept.nothing().with_all(face, 8)
+  kept = KeptCells.nothing().with_all(face, 8)
   line(edit face, point(0.0, 0.0), point(0.0, 12.0), 0.8, is_ink: is_ink)
   after = mended(face, 8, kept: kept)
   expect every y in 55..115 {
@@ -245,7 +245,7 @@ test "kept whiskers stay whole and joined to the nose when a line across their r
   set_time_limit(120s)
   (is_ink, x) = (each(true, false), each(4.4, 4.8, 5.2))
   face = with_path(cat(is_ink), [point(x, -12.0), point(x, 12.0)], 0.8, is_ink: is_ink)
-  kept = Kept.nothing().with_all(cat(is_ink), 8).carried_over(cat(is_ink), face, 8)
+  kept = KeptCells.nothing().with_all(cat(is_ink), 8).after_change(cat(is_ink), face, 8)
   after = mended(face, 8, kept: kept)
   expect is_whole(after, cat(true), is_ink)
   for y in [57, 112] {
@@ -258,19 +258,19 @@ test "whatever thin lines cross kept whiskers, Thicken leaves them whole, even t
   set_time_limit(120s)
   var rng = random.new(seed)
   (is_ink, spacing) = (rng.below(2) == 0, 8 + 2 * rng.below(5))
-  var face = cat(is_ink), kept = Kept.nothing().with_all(cat(is_ink), spacing)
+  var face = cat(is_ink), kept = KeptCells.nothing().with_all(cat(is_ink), spacing)
   fine = Face { cells: too_fine(face, spacing) }
   whiskers = Face.inked_where((x, y) => fine.is_ink(x, y) and face.is_ink(x, y) == is_ink)
   for _ in 0..1 + rng.below(2) {
     (middle, half) = (point(4.0 + 16.0 * rng.float(), 0.0), polar(12.0, 360.0 * rng.float()))
     crossed = with_path(face, [middle.minus(half), middle.plus(half)], 0.8, is_ink: is_ink)
-    kept = kept.carried_over(face, crossed, spacing)
+    kept = kept.after_change(face, crossed, spacing)
     face = crossed
   }
 
   for _ in 0..2 {
     face = mended(face, spacing, kept: kept)
-    kept = kept.left_on(face, spacing)
+    kept = kept.without_stale(face, spacing)
     expect is_whole(face, whiskers, is_ink)
   }
 }
@@ -284,7 +284,7 @@ test "any scribble over a kept one is mended, but for what is hemmed in by kept 
   spacing = 6 + 2 * Int(coarseness % 6)
   before = scribbled(cat(coarseness < 128), earlier)
   face = scribbled(before, later)
-  kept = Kept.nothing().with_all(before, spacing).left_on(face, spacing)
+  kept = KeptCells.nothing().with_all(before, spacing).without_stale(face, spacing)
   after = mended(face, spacing, kept: kept)
   area = Face.inked_where((x, y) => kept.covers(face, spacing, y * cells_across + x))
   expect every i in 0..cell_count { not area.cells[i] or after.cells[i] == face.cells[i] }

@@ -14,12 +14,12 @@ const ring_radius = 7.0
 pub view Pad(expression: Expression) {
   var pen: CanvasRenderingContext2D? = none
   live face = draft.face_on_pad(expression)
-  live fine = draft.ringed_cells(expression)
+  live ringed = draft.ringed_cells(expression)
 
   task paint {
-    restart on @face, @fine, @pen is none
+    restart on @face, @ringed, @pen is none
 
-    if @pen is some(pen) { pen.put_image_data(picture_of(@face, @fine), 0, 0) }
+    if @pen is some(pen) { pen.put_image_data(picture_of(@face, @ringed), 0, 0) }
   }
 
   <div class="pad">
@@ -36,34 +36,34 @@ pub view Pad(expression: Expression) {
       on.pointercancel={draft.cancel_stroke(event)}
       on.lostpointercapture={draft.end_stroke(event)}
     ></canvas>
-    <Rings fine={@fine}/>
+    <Rings ringed={@ringed}/>
     <PadKeys expression={expression}/>
   </div>
 }
 
-view Rings(fine: [Bool]) {
+view Rings(ringed: [Bool]) {
   <svg viewBox="0 0 {cells_across} {cells_across}" aria-hidden="true">
-    for i, middle in ring_middles(fine) key i {
+    for i, middle in ring_middles(ringed) key i {
       <circle cx={middle.x} cy={middle.y} r={ring_radius}/>
     }
   </svg>
 }
 
-// A lone cell is easy to miss, so every one that is too fine gets a ring, or shares one.
-fn ring_middles(fine: [Bool]) -> List<Point> {
+// A lone cell is easy to miss, so each ringed cell gets a ring of its own, or shares one.
+fn ring_middles(ringed: [Bool]) -> List<Point> {
   var middles = List<Point>()
-  for i, is_fine in fine {
+  for i, is_ringed in ringed {
     cell = point(F64(i % cells_across) + 0.5, F64(i / cells_across) + 0.5)
-    if is_fine and middles.all(it => it.distance_to(cell) > ring_radius) { middles.push(cell) }
+    if is_ringed and middles.all(it => it.distance_to(cell) > ring_radius) { middles.push(cell) }
   }
 
   middles
 }
 
-fn picture_of(face: Face, fine: [Bool]) -> ImageData {
+fn picture_of(face: Face, ringed: [Bool]) -> ImageData {
   var pixels = List<u8>()
   for i, is_ink in face.cells {
-    pixels.extend(if fine[i] { warning_color } else if is_ink { ink_color } else { paper_color })
+    pixels.extend(if ringed[i] { warning_color } else if is_ink { ink_color } else { paper_color })
   }
 
   ImageData(Uint8ClampedArray(pixels), cells_across)

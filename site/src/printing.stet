@@ -5,7 +5,7 @@ import widgets/dialog
 import ./bill { Bill }
 import ./design { Design }
 import ./detail { Spacing }
-import ./keeps { Keeps }
+import ./saved_keeps { SavedKeeps }
 import ./outlines { Outlines, outlines_of }
 import ./print_size { PrintSize }
 import ./secret { Expression }
@@ -13,7 +13,7 @@ import ./sheet { Sheet }
 import ./tag { tag_of }
 import ./wording { exact_millimeters }
 
-pub view PrintDialog(bill: Bill, keeps: Keeps, on.close) {
+pub view PrintDialog(bill: Bill, keeps: SavedKeeps, on.close) {
   var size = PrintSize.small
   var outlines: Outlines? = none
   live design = bill.design()
@@ -86,7 +86,7 @@ view Figures(size: PrintSize, spacing: Spacing) {
   </dl>
 }
 
-view Advice(design: Design, keeps: Keeps) {
+view Advice(design: Design, keeps: SavedKeeps) {
   for expression in Expression.all {
     if keeps.on(expression).standings(design.face(expression), design.spacing).has(:ringed) {
       <p class="alert warning">

@@ -1,7 +1,7 @@
 // The panel beside the stage, which says what to do next and records what has been found.
 import icons { Icon }
 import widgets/shortcuts
-import ./keeps { Keeps }
+import ./saved_keeps { SavedKeeps }
 import ./printing { PrintDialog }
 import ./rig { furthest_turn }
 import ./secret { Expression }
@@ -36,7 +36,7 @@ view PrintOffer() {
 
   <button on.click={@is_printing = true}><Icon name={icons.printer}/>"Print this pair"</button>
   if @is_printing {
-    <PrintDialog bill={stage.bill} keeps={Keeps.nothing()} on.close={@is_printing = false}/>
+    <PrintDialog bill={stage.bill} keeps={SavedKeeps.nothing()} on.close={@is_printing = false}/>
   }
 }
 

@@ -1,50 +1,51 @@
-// What is kept on both faces, in the short form in which it's saved.
+// What is kept on both faces, in the short form in which it's saved and remembered for Undo. To
+// work on one face, it's unpacked into KeptCells.
 import codec
 import json { Json }
 import ./design { Design }
 import ./detail { Spacing }
 import ./face { cell_count }
-import ./kept { Kept, Pass }
+import ./kept_cells { KeptCells, Pass }
 import ./secret { Expression }
 
 // `showings` counts the presses of "Show it again", so that Undo can't bring back an older Keep.
 data Entry { code: Text = "", showings: Int = 0 }
 Entry is Json
 
-pub type Keeps { first: Entry = Entry {}, second: Entry = Entry {} }
-pub Keeps is Json
+pub type SavedKeeps { first: Entry = Entry {}, second: Entry = Entry {} }
+pub SavedKeeps is Json
 
-pub fn Keeps.nothing() -> Keeps { Keeps {} }
+pub fn SavedKeeps.nothing() -> SavedKeeps { SavedKeeps {} }
 
-fn Keeps.entry(self, expression: Expression) -> edit Entry {
+fn SavedKeeps.entry(self, expression: Expression) -> edit Entry {
   if expression == :first { @first } else { @second }
 }
 
 // A code that can't be read keeps nothing, which only brings the warning back.
-pub fn Keeps.on(self, expression: Expression) -> Kept {
-  unpacked(@entry(expression).code) else Kept.nothing()
+pub fn SavedKeeps.on(self, expression: Expression) -> KeptCells {
+  unpacked(@entry(expression).code) else KeptCells.nothing()
 }
 
-pub fn Keeps.keep(edit self, expression: Expression, design: Design) {
+pub fn SavedKeeps.keep(edit self, expression: Expression, design: Design) {
   kept = @on(expression).with_all(design.face(expression), design.spacing)
   @entry(expression).code = packed(kept)
 }
 
-pub fn Keeps.show_again(edit self, expression: Expression) {
+pub fn SavedKeeps.show_again(edit self, expression: Expression) {
   @entry(expression).code = ""
   @entry(expression).showings += 1
 }
 
 // Catches up with a change to the design. If Undo or Redo made it, `earlier` is what was kept when
 // the design was last like this. If Thicken did, it's what is kept now.
-pub fn Keeps.follow(edit self, before: Design, design: Design, earlier: Keeps) {
+pub fn SavedKeeps.follow(edit self, before: Design, design: Design, earlier: SavedKeeps) {
   for expression in Expression.all {
     if @entry(expression).code.is_empty() and earlier.entry(expression).code.is_empty() { continue }
     face = design.face(expression)
     if face == before.face(expression) { continue }
-    var kept = @on(expression).carried_over(before.face(expression), face, design.spacing)
+    var kept = @on(expression).after_change(before.face(expression), face, design.spacing)
     if earlier.entry(expression).showings == @entry(expression).showings {
-      kept = kept.joined(earlier.on(expression).left_on(face, design.spacing))
+      kept = kept.joined(earlier.on(expression).without_stale(face, design.spacing))
     }
 
     @entry(expression).code = packed(kept)
@@ -52,8 +53,8 @@ pub fn Keeps.follow(edit self, before: Design, design: Design, earlier: Keeps) {
 }
 
 // Each run of like cells is two bytes, which are their pass and their number.
-fn packed(kept: Kept) -> Text {
-  if kept == Kept.nothing() { return "" }
+fn packed(kept: KeptCells) -> Text {
+  if kept == KeptCells.nothing() { return "" }
   var runs = List<u8>()
   for i, pass in kept.passes {
     if i == 0 or pass != kept.passes[i - 1] or runs.last() == 255 {
@@ -66,7 +67,7 @@ fn packed(kept: Kept) -> Text {
   codec.base64_url(runs)
 }
 
-fn unpacked(code: Str) -> Kept? {
+fn unpacked(code: Str) -> KeptCells? {
   var passes = List<Pass?>()
   for run in (try codec.from_base64(code)).chunks(2) {
     [byte, size] = run else return none
@@ -74,7 +75,7 @@ fn unpacked(code: Str) -> Kept? {
     passes.grow_by(size, from_byte(byte))
   }
 
-  if passes.size == cell_count { Kept { passes } } else { none }
+  if passes.size == cell_count { KeptCells { passes } } else { none }
 }
 
 // A spacing is even, which leaves the last bit for the color.

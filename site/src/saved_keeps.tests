@@ -5,15 +5,15 @@ import ./helpers/faces { ground_for }
 import ./design { Design }
 import ./face { Face, cell_count, cells_across }
 import ./geometry { Pose, point }
-import ./kept { Kept, Pass }
+import ./kept_cells { KeptCells, Pass }
 
 test "what is kept comes back from its code" (runs: List<(Pass?, u16)>) {
   var passes = List<Pass?>()
   for (pass, size) in runs { passes.grow_by(size % 600, pass) }
   passes.grow_by(cell_count, none)
   passes.truncate(cell_count)
-  kept = Kept { passes }
-  expect Keeps { second: Entry { code: packed(kept) } }.on(:second) == kept
+  kept = KeptCells { passes }
+  expect SavedKeeps { second: Entry { code: packed(kept) } }.on(:second) == kept
 }
 
 // A level line of ink, 32 cells long and 2 deep.
@@ -25,29 +25,29 @@ fn design_of(first: Face, second: Face = Face.blank()) -> Design {
   Design { first, second, seed: 1 }
 }
 
-fn count_kept(keeps: Keeps, expression: Expression = :first) -> Int {
+fn count_kept(keeps: SavedKeeps, expression: Expression = :first) -> Int {
   keeps.on(expression).passes.count(it => it is not none)
 }
 
 test "a code that is cut short, or runs on, keeps nothing" {
-  code = packed(Kept.nothing().with_all(whisker_at(24), 8))
+  code = packed(KeptCells.nothing().with_all(whisker_at(24), 8))
   for size in 0..code.size { expect unpacked(code.first_bytes(size)) is none }
   runs = codec.from_base64(code) else panic("a code is base64")
   expect unpacked(codec.base64_url(runs + [9, 1])) is none
-  expect count_kept(Keeps { first: Entry { code: "not a code" } }) == 0
+  expect count_kept(SavedKeeps { first: Entry { code: "not a code" } }) == 0
 }
 
 test "what this version saves still reads as the same cells" {
   code =
     codec.base64_url(concat([[9, 2, 16, 1, 0, 82], List.filled_by(226, i => u8(255 * (i % 2)))]))
-  passes = json.decode<Keeps>(`{"second":{"code":"` + code + `"}}`).on(:second).passes
+  passes = json.decode<SavedKeeps>(`{"second":{"code":"` + code + `"}}`).on(:second).passes
   (ink, gap) = (Pass { is_ink: true, spacing: 8 }, Pass { is_ink: false, spacing: 16 })
   expect passes[..4] == [some(ink), some(ink), some(gap), none]
 }
 
 test "each face has its own Keep" {
   design = design_of(whisker_at(24), second: whisker_at(11))
-  var keeps = Keeps.nothing()
+  var keeps = SavedKeeps.nothing()
   keeps.keep(:first, design)
   expect (count_kept(keeps), count_kept(keeps, expression: :second)) == (64, 0)
   keeps.keep(:second, design)
@@ -57,10 +57,10 @@ test "each face has its own Keep" {
 
 test "an earlier Keep comes back with its detail, and beside a later one, until it's shown again" {
   (upper, lower, is_shown) = (whisker_at(24), whisker_at(90), each(true, false))
-  var keeps = Keeps.nothing()
+  var keeps = SavedKeeps.nothing()
   keeps.keep(:first, design_of(upper))
   earlier = copy keeps
-  keeps.follow(design_of(upper), design_of(lower), Keeps.nothing())
+  keeps.follow(design_of(upper), design_of(lower), SavedKeeps.nothing())
   expect count_kept(keeps) == 0
   if is_shown { keeps.show_again(:first) }
   keeps.keep(:first, design_of(lower))
@@ -78,7 +78,7 @@ test "all along a kept line or gap that's shaved, what is too fine is ringed" (s
     pose = Pose { rivet: point(85.0 + rng.float(), 85.0 + rng.float()), tilt: 360.0 * rng.float() }
     kept_at = 6 + 2 * rng.below(6)
     width = 2.5 + rng.float() * (F64(kept_at / 2) - 3.0)
-    var wide = ground_for(is_ink), keeps = Keeps.nothing()
+    var wide = ground_for(is_ink), keeps = SavedKeeps.nothing()
     wide.stroke(pose.to_stage(point(0.0, -30.0)), pose.to_stage(point(0.0, 30.0)), width, is_ink)
     keeps.keep(:first, Design { ..design_of(wide), spacing: kept_at })
 
@@ -94,7 +94,7 @@ test "all along a kept line or gap that's shaved, what is too fine is ringed" (s
     keeps.follow(
       Design { ..design_of(wide), spacing },
       Design { ..design_of(thin), spacing },
-      Keeps.nothing(),
+      SavedKeeps.nothing(),
     )
 
     for i, standing in keeps.on(:first).standings(thin, spacing) {

@@ -1,5 +1,6 @@
 // The fine detail on one face that its maker has chosen to keep. It's recorded cell by cell, so
-// that fine detail that's drawn later is still ringed.
+// that fine detail that's drawn later is still ringed. These are the rules, and saved_keeps.stet
+// applies them to both faces.
 import ./area { Area }
 import ./detail { Gauge, Spacing, nib_width, too_fine }
 import ./face { Face, cell_count, cells_across }
@@ -12,18 +13,18 @@ import ./widths {
 pub data Pass { is_ink: Bool, spacing: Spacing }
 
 // These are in the order of `Face.cells`.
-pub data Kept { passes: List<Pass?> } where passes.size == cell_count
+pub data KeptCells { passes: List<Pass?> } where passes.size == cell_count
 
 // A cell that's too fine is either kept or ringed.
 pub type Standing = bold | kept | ringed
 
-pub fn Kept.nothing() -> Kept { Kept { passes: List.filled(cell_count, none) } }
+pub fn KeptCells.nothing() -> KeptCells { KeptCells { passes: List.filled(cell_count, none) } }
 
-pub fn Kept.covers(self, face: Face, spacing: Spacing, cell: Int) -> Bool {
+pub fn KeptCells.covers(self, face: Face, spacing: Spacing, cell: Int) -> Bool {
   @passes[cell] is some(pass) and pass.is_ink == face.cells[cell] and spacing <= pass.spacing
 }
 
-pub fn Kept.standings(self, face: Face, spacing: Spacing) -> List<Standing> {
+pub fn KeptCells.standings(self, face: Face, spacing: Spacing) -> List<Standing> {
   claim result.size == cell_count
   claim every i in 0..cell_count { (result[i] != :bold) == too_fine(face, spacing)[i] }
 
@@ -44,7 +45,7 @@ pub fn Kept.standings(self, face: Face, spacing: Spacing) -> List<Standing> {
 }
 
 // Keeps all that is ringed as well.
-pub fn Kept.with_all(self, face: Face, spacing: Spacing) -> Kept {
+pub fn KeptCells.with_all(self, face: Face, spacing: Spacing) -> KeptCells {
   claim every i in 0..cell_count { result.standings(face, spacing)[i] != :ringed }
   claim every i in 0..cell_count {
     @standings(face, spacing)[i] == :ringed or result.passes[i] == @passes[i]
@@ -55,22 +56,22 @@ pub fn Kept.with_all(self, face: Face, spacing: Spacing) -> Kept {
     if standings[i] == :ringed { some(Pass { is_ink: face.cells[i], spacing }) } else { @passes[i] }
   })
 
-  Kept { passes }
+  KeptCells { passes }
 }
 
-// What is still kept once the face has changed. Nobody has seen a narrowed detail as thin as it now
-// is, so it's no longer kept where it was narrowed.
-pub fn Kept.carried_over(self, before: Face, after: Face, spacing: Spacing) -> Kept {
-  @without_narrowed(before, after).left_on(after, spacing)
+// What is still kept once the face has changed. There are two ways for a cell to be forgotten.
+pub fn KeptCells.after_change(self, before: Face, after: Face, spacing: Spacing) -> KeptCells {
+  @without_narrowed(before, after).without_stale(after, spacing)
 }
 
-fn Kept.without_narrowed(self, before: Face, after: Face) -> Kept {
+// Nobody has seen a narrowed detail as thin as it now is, so it's forgotten where it was narrowed.
+fn KeptCells.without_narrowed(self, before: Face, after: Face) -> KeptCells {
   claim every i in 0..cell_count { result.passes[i] == @unless_narrowed(before, after, i) }
 
-  Kept { passes: List.filled_by(cell_count, i => @unless_narrowed(before, after, i)) }
+  KeptCells { passes: List.filled_by(cell_count, i => @unless_narrowed(before, after, i)) }
 }
 
-fn Kept.unless_narrowed(self, before: Face, after: Face, cell: Int) -> Pass? {
+fn KeptCells.unless_narrowed(self, before: Face, after: Face, cell: Int) -> Pass? {
   pass = try @passes[cell]
   (x, y) = (cell % cells_across, cell / cells_across)
   if is_narrowed(before, after, x, y, nib_width(pass.spacing)) { none } else { some(pass) }
@@ -80,7 +81,7 @@ fn Kept.unless_narrowed(self, before: Face, after: Face, cell: Int) -> Pass? {
 // is forgotten, or it would let off whatever is drawn there next. One that's only bold because the
 // stripes are now finer isn't. Nor is a bold stretch of a detail that's still fine, as where a line
 // crosses it, since Thicken could then cut it there.
-pub fn Kept.left_on(self, face: Face, spacing: Spacing) -> Kept {
+pub fn KeptCells.without_stale(self, face: Face, spacing: Spacing) -> KeptCells {
   claim every i in 0..cell_count {
     result.passes[i] is none
       or (result.passes[i] == @passes[i] and @passes[i]?.is_ink == face.cells[i])
@@ -104,11 +105,11 @@ pub fn Kept.left_on(self, face: Face, spacing: Spacing) -> Kept {
     if fine[i] or (pass.is_ink == face.cells[i] and details.cells[i]) { some(pass) } else { none }
   })
 
-  Kept { passes }
+  KeptCells { passes }
 }
 
 // The kept cells that are joined to a fine one, short of any that are buried deep in a bold mark.
-fn Kept.details_of(self, face: Face, fine: Area) -> Area {
+fn KeptCells.details_of(self, face: Face, fine: Area) -> Area {
   area = Area.on_pad_where((x, y) => {
     pass = @passes[y * cells_across + x] else return false
     pass.is_ink == face.is_ink(x, y) and is_near_outline(face, x, y, nib_width(pass.spacing))
@@ -129,7 +130,7 @@ spec fn is_still_fine(found: Pass?, face: Face, spacing: Spacing, cell: Int) -> 
 }
 
 // All that either keeps, of two records for the same face.
-pub fn Kept.joined(self, other: Kept) -> Kept {
+pub fn KeptCells.joined(self, other: KeptCells) -> KeptCells {
   claim every i in 0..cell_count {
     result.passes[i] == @passes[i] or result.passes[i] == other.passes[i]
   }
@@ -139,15 +140,15 @@ pub fn Kept.joined(self, other: Kept) -> Kept {
     if (own?.spacing else 0) >= (others?.spacing else 0) { own } else { others }
   })
 
-  Kept { passes }
+  KeptCells { passes }
 }
 
 // From the maker's side: whatever is done to the rest of the face, by a stroke or by Undo or Redo,
 // a kept cell isn't ringed unless something of its color is taken away within 3.2 mm of it.
 // `earlier` is what Undo or Redo remembers.
 pub proof fn kept_stays_kept(
-  kept: Kept,
-  earlier: Kept,
+  kept: KeptCells,
+  earlier: KeptCells,
   before: Face,
   after: Face,
   spacing: Spacing,
@@ -159,10 +160,11 @@ pub proof fn kept_stays_kept(
   require 0 <= cell < cell_count and kept.standings(before, spacing)[cell] == :kept
   require loses_nothing_near(before, after, x, y)
 
-  spec left = kept.carried_over(before, after, spacing)
+  spec left = kept.after_change(before, after, spacing)
 
   claim left.standings(after, spacing)[cell] != :ringed
-  claim left.joined(earlier.left_on(after, spacing)).standings(after, spacing)[cell] != :ringed
+  claim left.joined(earlier.without_stale(after, spacing)).standings(after, spacing)[cell]
+    != :ringed
 
   if kept.passes[cell] is some(pass) {
     is_not_narrowed_from_afar(before, after, x, y, nib_width(pass.spacing))
@@ -171,7 +173,7 @@ pub proof fn kept_stays_kept(
 
 // But a line or gap that has been made thinner isn't let off.
 pub proof fn narrowed_detail_is_ringed(
-  kept: Kept,
+  kept: KeptCells,
   before: Face,
   after: Face,
   spacing: Spacing,
@@ -184,7 +186,7 @@ pub proof fn narrowed_detail_is_ringed(
   require 0 <= cell < cell_count and too_fine(after, spacing)[cell]
   require span.has_shrunk(before, after, x, y) and span.high - span.low - 1 <= nib_width(spacing)
 
-  claim kept.carried_over(before, after, spacing).standings(after, spacing)[cell] == :ringed
+  claim kept.after_change(before, after, spacing).standings(after, spacing)[cell] == :ringed
 
   if kept.passes[cell] is some(pass) and pass.spacing >= spacing {
     shrinking_is_noticed(before, after, x, y, span, nib_width(pass.spacing))
@@ -197,7 +199,7 @@ pub proof fn later_detail_is_ringed(before: Face, after: Face, spacing: Spacing,
   require 0 <= cell < cell_count
   require not too_fine(before, spacing)[cell] and too_fine(after, spacing)[cell]
 
-  spec kept = Kept.nothing().with_all(before, spacing).carried_over(before, after, spacing)
+  spec kept = KeptCells.nothing().with_all(before, spacing).after_change(before, after, spacing)
 
   claim kept.standings(after, spacing)[cell] == :ringed
 }
