@@ -13,6 +13,7 @@ part thin_lines
 // The distance from one stripe to the next, in dots.
 pub type Spacing = Int where 6 <= it <= 16 and it % 2 == 0
 
+const spacings: List<Spacing> = [6, 8, 10, 12, 14, 16]
 pub const usual_spacing: Spacing = 8
 
 // These are in cells. The nib may hang over the pad's edge, where there is no ink.
@@ -73,6 +74,23 @@ pub fn Gauge.is_too_fine(self, face: Face, x: Position, y: Position) -> Bool {
   claim result == not is_bold(face, self, x, y)
 
   not nib_covers(face, @width, x, y) and not @bulges.any(bulge => bulge.fits(face, x, y))
+}
+
+// A gauge is slow to make, so this has one for each spacing, for a caller whose cells differ in
+// that.
+pub type Gauges { by_spacing: Map<Spacing, Gauge> }
+  claim every spacing, gauge in @by_spacing { identical(gauge, Gauge(spacing)) }
+
+pub fn Gauges.new() -> Gauges {
+  Gauges { by_spacing: Map.of(spacings, it => (it, Gauge(it))) }
+}
+
+pub fn Gauges.is_too_fine(self, face: Face, spacing: Spacing, cell: Int) -> Bool {
+  require 0 <= cell < cell_count
+  claim result == too_fine(face, spacing)[cell]
+
+  gauge = @by_spacing.get(spacing) else panic("each spacing has a gauge")
+  gauge.is_too_fine(face, cell % cells_across, cell / cells_across)
 }
 
 fn nib_covers(face: Face, width: NibWidth, x: Position, y: Position) -> Bool {

@@ -2,9 +2,9 @@
 // that fine detail that's drawn later is still ringed. These are the rules, and saved_keeps.stet
 // applies them to both faces.
 import ./area { Area }
-import ./detail { Gauge, Spacing, nib_width, too_fine }
+import ./detail { Gauges, Spacing, nib_width, too_fine }
 import ./face { Face, cell_count, cells_across }
-import ./patches { is_near_outline, patches_of }
+import ./patches { are_disjoint, is_apart, has_no_neighbor_in, is_near_outline, without_patches_at }
 import ./widths {
   Span, is_narrowed, is_not_narrowed_from_afar, loses_nothing_near, shrinking_is_noticed,
 }
@@ -77,50 +77,81 @@ fn KeptCells.unless_narrowed(self, before: Face, after: Face, cell: Int) -> Pass
   if is_narrowed(before, after, x, y, nib_width(pass.spacing)) { none } else { some(pass) }
 }
 
-// The part of this record that a face still bears out. A cell that has been rubbed out or made bold
-// is forgotten, or it would let off whatever is drawn there next. One that's only bold because the
-// stripes are now finer isn't. Nor is a bold stretch of a detail that's still fine, as where a line
-// crosses it, since Thicken could then cut it there.
+// A cell stays kept while it's part of a detail that's still fine. Any other is stale, and is
+// forgotten, or it would let off whatever is drawn there next.
 pub fn KeptCells.without_stale(self, face: Face, spacing: Spacing) -> KeptCells {
+  // Nothing is added, and a cell that has changed color is forgotten.
   claim every i in 0..cell_count {
     result.passes[i] is none
       or (result.passes[i] == @passes[i] and @passes[i]?.is_ink == face.cells[i])
   }
 
+  // A cell that's still too fine is never forgotten.
   claim every i in 0..cell_count {
     not is_still_fine(@passes[i], face, spacing, i) or result.passes[i] == @passes[i]
   }
 
-  gauges = List.filled_by(6, i => Gauge(6 + 2 * i))
-  fine = List.filled_by(cell_count, i => {
-    pass = @passes[i] else return false
-    (x, y) = (i % cells_across, i / cells_across)
-    pass.is_ink == face.cells[i]
-      and [spacing, pass.spacing].any(it => gauges[(it - 6) / 2].is_too_fine(face, x, y))
-  })
+  // A bold cell is forgotten if it's buried in a mark.
+  claim every i in 0..cell_count {
+    is_still_fine(@passes[i], face, spacing, i)
+      or not is_buried(@passes[i], face, i)
+      or result.passes[i] is none
+  }
 
-  details = @details_of(face, Area { cells: fine })
+  // So is every cell of a detail that's now all bold, whatever else is kept.
+  claim every detail: Area {
+    is_all_bold = every i in 0..cell_count {
+      not detail.cells[i] or not is_still_fine(@passes[i], face, spacing, i)
+    }
+
+    if is_all_bold and @stands_alone(detail, face) {
+      every i in 0..cell_count { not detail.cells[i] or result.passes[i] is none }
+    }
+  }
+
+  fine = @still_fine(face, spacing)
+  joined = @joined_to(fine, face)
   passes = List.filled_by(cell_count, i => {
-    pass = try @passes[i]
-    if fine[i] or (pass.is_ink == face.cells[i] and details.cells[i]) { some(pass) } else { none }
+    if fine.cells[i] or joined.cells[i] { @passes[i] } else { none }
   })
 
   KeptCells { passes }
 }
 
-// The kept cells that are joined to a fine one, short of any that are buried deep in a bold mark.
-fn KeptCells.details_of(self, face: Face, fine: Area) -> Area {
-  area = Area.on_pad_where((x, y) => {
+// The stripes that a cell was kept for count too, so that a spell at finer ones doesn't forget it.
+fn KeptCells.still_fine(self, face: Face, spacing: Spacing) -> Area {
+  claim every i in 0..cell_count {
+    result.cells[i] == is_still_fine(@passes[i], face, spacing, i)
+  }
+
+  gauges = Gauges()
+  cells = List.filled_by(cell_count, i => {
+    pass = @passes[i] else return false
+    pass.is_ink == face.cells[i]
+      and (gauges.is_too_fine(face, spacing, i) or gauges.is_too_fine(face, pass.spacing, i))
+  })
+
+  Area { cells }
+}
+
+// The kept cells that are joined to a fine one, short of any that are buried in a mark. This takes
+// in the bold stretch where a line crosses a detail, or else Thicken could cut it there.
+fn KeptCells.joined_to(self, fine: Area, face: Face) -> Area {
+  claim every i in 0..cell_count { not result.cells[i] or not is_buried(@passes[i], face, i) }
+  claim every detail: Area {
+    if @stands_alone(detail, face) and are_disjoint(detail, fine) { are_disjoint(detail, result) }
+  }
+
+  unburied = Area.on_pad_where((x, y) => {
     pass = @passes[y * cells_across + x] else return false
     pass.is_ink == face.is_ink(x, y) and is_near_outline(face, x, y, nib_width(pass.spacing))
   })
 
-  var details = Area.empty()
-  for patch in patches_of(face, area) {
-    if patch.any(((x, y)) => fine.has(x, y)) { details.add_all(patch) }
+  prove every detail: Area {
+    if @stands_alone(detail, face) { is_apart(detail, face, unburied) }
   }
 
-  details
+  unburied.without(without_patches_at(face, unburied, fine))
 }
 
 spec fn is_still_fine(found: Pass?, face: Face, spacing: Spacing, cell: Int) -> Bool {
@@ -129,8 +160,28 @@ spec fn is_still_fine(found: Pass?, face: Face, spacing: Spacing, cell: Int) -> 
     and (too_fine(face, spacing)[cell] or too_fine(face, pass.spacing)[cell])
 }
 
+// There's only one color within two of the stripes that it was kept for, across and down.
+spec fn is_buried(found: Pass?, face: Face, cell: Int) -> Bool {
+  pass = found else return false
+  (x, y, reach) = (cell % cells_across, cell / cells_across, nib_width(pass.spacing))
+  every down in y - reach..=y + reach {
+    every across in x - reach..=x + reach { face.is_ink(across, down) == face.is_ink(x, y) }
+  }
+}
+
+// No other kept cell touches a cell of its own color in the detail.
+spec fn KeptCells.stands_alone(self, detail: Area, face: Face) -> Bool {
+  every x in 0..cells_across {
+    every y in 0..cells_across {
+      @passes[y * cells_across + x] is none
+        or detail.has(x, y)
+        or has_no_neighbor_in(detail, face, x, y)
+    }
+  }
+}
+
 // All that either keeps, of two records for the same face.
-pub fn KeptCells.joined(self, other: KeptCells) -> KeptCells {
+pub fn KeptCells.union(self, other: KeptCells) -> KeptCells {
   claim every i in 0..cell_count {
     result.passes[i] == @passes[i] or result.passes[i] == other.passes[i]
   }
@@ -163,8 +214,7 @@ pub proof fn kept_stays_kept(
   spec left = kept.after_change(before, after, spacing)
 
   claim left.standings(after, spacing)[cell] != :ringed
-  claim left.joined(earlier.without_stale(after, spacing)).standings(after, spacing)[cell]
-    != :ringed
+  claim left.union(earlier.without_stale(after, spacing)).standings(after, spacing)[cell] != :ringed
 
   if kept.passes[cell] is some(pass) {
     is_not_narrowed_from_afar(before, after, x, y, nib_width(pass.spacing))

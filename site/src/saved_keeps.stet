@@ -45,7 +45,7 @@ pub fn SavedKeeps.follow(edit self, before: Design, design: Design, earlier: Sav
     if face == before.face(expression) { continue }
     var kept = @on(expression).after_change(before.face(expression), face, design.spacing)
     if earlier.entry(expression).showings == @entry(expression).showings {
-      kept = kept.joined(earlier.on(expression).without_stale(face, design.spacing))
+      kept = kept.union(earlier.on(expression).without_stale(face, design.spacing))
     }
 
     @entry(expression).code = packed(kept)
