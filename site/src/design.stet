@@ -19,6 +19,10 @@ pub fn Design.face(self, expression: Expression) -> edit Face {
   if expression == :first { @first } else { @second }
 }
 
+pub fn Design.with_face(self, expression: Expression, face: Face) -> Design {
+  if expression == :first { Design { ..self, first: face } } else { Design { ..self, second: face } }
+}
+
 pub fn Design.secret(self) -> Secret { Secret.from_seed(@seed) }
 
 // Returns the back fan and the front fan.

@@ -5,7 +5,7 @@ import ./code { from_code, to_code }
 import ./design { Design }
 import ./face { Face, cells_across, mirrored }
 import ./geometry { Point, point }
-import ./saved_keeps { SavedKeeps }
+import ./saved_keeps { Cause, SavedKeeps }
 import ./kept_cells { Standing }
 import ./masks { sample_design }
 import ./mend { mended }
@@ -85,36 +85,31 @@ pub fn face_on_pad(expression: Expression) -> Face {
 
 pub fn choose_brush(next: Brush) { @brush = next }
 
-// All that was kept is still there afterward, so it stays kept, even where a line that joined it
-// has been rubbed out.
 pub fn thicken(expression: Expression) {
   face = mended(@design.face(expression), @design.spacing, kept: @keeps.on(expression))
-  set_face(expression, face, still_kept: copy @keeps)
+  record(@design.with_face(expression, face), :thickening)
 }
 
-pub fn set_face(expression: Expression, face: Face, still_kept: SavedKeeps = SavedKeeps.nothing()) {
-  var next = copy @design
-  edit replaced = next.face(expression)
-  replaced = face
-  set_design(next, still_kept: still_kept)
-}
+pub fn set_face(expression: Expression, face: Face) { set_design(@design.with_face(expression, face)) }
 
-pub fn set_design(next: Design, still_kept: SavedKeeps = SavedKeeps.nothing()) {
+pub fn set_design(next: Design) { record(next, :drawing) }
+
+fn record(next: Design, cause: Cause) {
   @stroke = none
   if next == @design { return }
   @history.record(current_step())
-  save(to_code(next), still_kept)
+  save(to_code(next), cause)
 }
 
 fn current_step() -> Step { Step { code: @saved_code, keeps: @keeps } }
 
-fn save(code: Str, kept_earlier: SavedKeeps) {
+fn save(code: Str, cause: Cause) {
   before = copy @design
 
   // allow(slow-guard): reading a code back takes little time, and nothing unreadable gets saved.
   @saved.set(code)
   var next = copy @keeps
-  next.follow(before, @design, kept_earlier)
+  next.follow(before, @design, cause)
   if next != @keeps { @saved_keeps.set(next) }
 }
 
@@ -122,13 +117,13 @@ fn save(code: Str, kept_earlier: SavedKeeps) {
 pub fn step_back() {
   if @stroke.take() is not none { return }
   var step = current_step()
-  if @history.undo(edit step) { save(step.code, step.keeps) }
+  if @history.undo(edit step) { save(step.code, :undo_or_redo(step.keeps)) }
 }
 
 pub fn step_forward() {
   @stroke = none
   var step = current_step()
-  if @history.redo(edit step) { save(step.code, step.keeps) }
+  if @history.redo(edit step) { save(step.code, :undo_or_redo(step.keeps)) }
 }
 
 fn forget_history() {

@@ -21,10 +21,10 @@ fn SavedKeeps.entry(self, expression: Expression) -> edit Entry {
   if expression == :first { @first } else { @second }
 }
 
+pub fn SavedKeeps.on(self, expression: Expression) -> KeptCells { @entry(expression).cells() }
+
 // A code that can't be read keeps nothing, which only brings the warning back.
-pub fn SavedKeeps.on(self, expression: Expression) -> KeptCells {
-  unpacked(@entry(expression).code) else KeptCells.nothing()
-}
+fn Entry.cells(self) -> KeptCells { unpacked(@code) else KeptCells.nothing() }
 
 pub fn SavedKeeps.keep(edit self, expression: Expression, design: Design) {
   kept = @on(expression).with_all(design.face(expression), design.spacing)
@@ -36,20 +36,38 @@ pub fn SavedKeeps.show_again(edit self, expression: Expression) {
   @entry(expression).showings += 1
 }
 
-// Catches up with a change to the design. If Undo or Redo made it, `earlier` is what was kept when
-// the design was last like this. If Thicken did, it's what is kept now.
-pub fn SavedKeeps.follow(edit self, before: Design, design: Design, earlier: SavedKeeps) {
+// What changed the design, since that decides what stays kept. Undo and Redo remember what was kept
+// when the design was last as they leave it.
+pub type Cause = drawing | thickening | undo_or_redo(remembered: SavedKeeps)
+
+// Catches up with a change to the design.
+pub fn SavedKeeps.follow(edit self, before: Design, after: Design, cause: Cause) {
   for expression in Expression.all {
-    if @entry(expression).code.is_empty() and earlier.entry(expression).code.is_empty() { continue }
-    face = design.face(expression)
-    if face == before.face(expression) { continue }
-    var kept = @on(expression).after_change(before.face(expression), face, design.spacing)
-    if earlier.entry(expression).showings == @entry(expression).showings {
-      kept = kept.union(earlier.on(expression).without_stale(face, design.spacing))
+    (was, face) = (before.face(expression), after.face(expression))
+    restored = @restored_by(cause, expression)
+    if (@entry(expression).code.is_empty() and restored is none) or face == was { continue }
+
+    // Thicken leaves every kept cell in place. So nothing counts as narrowed, even where a line
+    // that joined it has been rubbed out.
+    var kept = if cause is :thickening {
+      @on(expression).without_stale(face, after.spacing)
+    } else {
+      @on(expression).after_change(was, face, after.spacing)
+    }
+
+    if restored is some(entry) {
+      kept = kept.union(entry.cells().without_stale(face, after.spacing))
     }
 
     @entry(expression).code = packed(kept)
   }
+}
+
+// A detail that Undo or Redo brings back comes back kept, unless it has been shown again since.
+fn SavedKeeps.restored_by(self, cause: Cause, expression: Expression) -> Entry? {
+  :undo_or_redo(remembered) = cause else return none
+  entry = remembered.entry(expression)
+  if entry.code.is_empty() or entry.showings != @entry(expression).showings { none } else { entry }
 }
 
 // Each run of like cells is two bytes, which are their pass and their number.

@@ -60,13 +60,13 @@ test "an earlier Keep comes back with its detail, and beside a later one, until 
   var keeps = SavedKeeps.nothing()
   keeps.keep(:first, design_of(upper))
   earlier = copy keeps
-  keeps.follow(design_of(upper), design_of(lower), SavedKeeps.nothing())
+  keeps.follow(design_of(upper), design_of(lower), :drawing)
   expect count_kept(keeps) == 0
   if is_shown { keeps.show_again(:first) }
   keeps.keep(:first, design_of(lower))
 
   both = Face.inked_where((x, y) => upper.is_ink(x, y) or lower.is_ink(x, y))
-  keeps.follow(design_of(lower), design_of(both), earlier)
+  keeps.follow(design_of(lower), design_of(both), :undo_or_redo(earlier))
   expect count_kept(keeps) == (if is_shown { 64 } else { 128 })
 }
 
@@ -94,7 +94,7 @@ test "all along a kept line or gap that's shaved, what is too fine is ringed" (s
     keeps.follow(
       Design { ..design_of(wide), spacing },
       Design { ..design_of(thin), spacing },
-      SavedKeeps.nothing(),
+      :drawing,
     )
 
     for i, standing in keeps.on(:first).standings(thin, spacing) {
