@@ -5,7 +5,9 @@ import widgets/toasts
 import ./bill { Bill }
 import ./code { from_code }
 import ./draft
+import ./edits
 import ./stage
+import ./strokes
 import ./theater { Theater }
 import ./workshop { Workshop }
 
@@ -26,7 +28,7 @@ var listener = shortcuts.Listener()
 
 // A drag whose element goes away never hears that it has ended, so it's ended here.
 fn enter(next: Room) {
-  draft.drop_stroke()
+  strokes.drop_stroke()
   stage.move_to(stage.rig)
   @room = next
 }
@@ -48,7 +50,7 @@ task open_link {
 
 fn press(key: KeyEvent) {
   if @room == :workshop and @listener.press(key, undo_keys) is some(step) {
-    if step == :back { draft.step_back() } else { draft.step_forward() }
+    if step == :back { edits.go_back() } else { edits.go_forward() }
   }
 }
 

@@ -20,7 +20,11 @@ pub fn Design.face(self, expression: Expression) -> edit Face {
 }
 
 pub fn Design.with_face(self, expression: Expression, face: Face) -> Design {
-  if expression == :first { Design { ..self, first: face } } else { Design { ..self, second: face } }
+  if expression == :first {
+    Design { ..self, first: face }
+  } else {
+    Design { ..self, second: face }
+  }
 }
 
 pub fn Design.secret(self) -> Secret { Secret.from_seed(@seed) }

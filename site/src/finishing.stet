@@ -5,6 +5,8 @@ import widgets/toasts
 import ./code { to_code }
 import ./design { Design }
 import ./draft
+import ./edits
+import ./keeping
 import ./printing { PrintDialog }
 
 pub view Finishing(on.play) {
@@ -23,12 +25,12 @@ pub view Finishing(on.play) {
     </button>
   </div>
   if @is_printing {
-    <PrintDialog bill={:own(draft.design)} keeps={draft.keeps} on.close={@is_printing = false}/>
+    <PrintDialog bill={:own(draft.design)} keeps={keeping.keeps} on.close={@is_printing = false}/>
   }
 }
 
 fn reshuffle() {
-  draft.set_design(Design { ..draft.design, seed: u16(Random.below(65_536)) })
+  edits.set_design(Design { ..draft.design, seed: u16(Random.below(65_536)) })
 }
 
 fn copy_link() {

@@ -1,10 +1,11 @@
 // The round pad on which one face is drawn.
 import browser
-import ./draft
 import ./face { Face, cells_across }
 import ./geometry { Point, point }
+import ./keeping
 import ./pad_keys { PadKeys }
 import ./secret { Expression }
+import ./strokes
 
 const ink_color: [u8; 4] = [24, 14, 14, 255]
 const paper_color: [u8; 4] = [255, 246, 222, 255]
@@ -13,8 +14,8 @@ const ring_radius = 7.0
 
 pub view Pad(expression: Expression) {
   var pen: CanvasRenderingContext2D? = none
-  live face = draft.face_on_pad(expression)
-  live ringed = draft.ringed_cells(expression)
+  live face = strokes.face_on_pad(expression)
+  live ringed = keeping.ringed_cells(expression)
 
   task paint {
     restart on @face, @ringed, @pen is none
@@ -30,11 +31,11 @@ pub view Pad(expression: Expression) {
       role="img"
       aria-label="Drawing pad for the {expression.name} face"
       on.mount={@pen = element.get_context("2d")}
-      on.pointerdown={draft.begin_stroke(expression, event)}
-      on.pointermove={draft.extend_stroke(expression, event)}
-      on.pointerup={draft.end_stroke(event)}
-      on.pointercancel={draft.cancel_stroke(event)}
-      on.lostpointercapture={draft.end_stroke(event)}
+      on.pointerdown={strokes.begin_stroke(expression, event)}
+      on.pointermove={strokes.extend_stroke(expression, event)}
+      on.pointerup={strokes.end_stroke(event)}
+      on.pointercancel={strokes.cancel_stroke(event)}
+      on.lostpointercapture={strokes.end_stroke(event)}
     ></canvas>
     <Rings ringed={@ringed}/>
     <PadKeys expression={expression}/>

@@ -1,10 +1,10 @@
 // Drawing by keyboard. The keys get an element of their own, which a click passes through, so that
 // they stay out of the way of someone who draws with a mouse.
 import widgets/shortcuts
-import ./draft
 import ./face { cells_across }
 import ./geometry { Point, point }
 import ./secret { Expression }
+import ./strokes
 
 // A step is in cells.
 table Command | label: Str                       | keys: Str     | x_step: Int | y_step: Int {
@@ -41,7 +41,7 @@ pub view PadKeys(expression: Expression) {
     @brush_at = point(moved(@brush_at.x, command.x_step), moved(@brush_at.y, command.y_step))
     if command is :dab | :line {
       from = if command == :line { @last_mark else @brush_at } else { @brush_at }
-      draft.draw_line(expression, from, @brush_at)
+      strokes.draw_line(expression, from, @brush_at)
       @last_mark = @brush_at
     }
   }
@@ -60,7 +60,7 @@ pub view PadKeys(expression: Expression) {
         if @last_mark is some(from) {
           <line x1={from.x} y1={from.y} x2={@brush_at.x} y2={@brush_at.y}/>
         }
-        <circle cx={@brush_at.x} cy={@brush_at.y} r={F64(draft.brush.width) / 2.0}/>
+        <circle cx={@brush_at.x} cy={@brush_at.y} r={F64(strokes.brush.width) / 2.0}/>
       </svg>
     }
   </div>

@@ -2,8 +2,10 @@
 import icons { Icon }
 import ./design { Films }
 import ./draft
+import ./edits
 import ./face { cells_across, dots_per_cell }
 import ./geometry { Pose }
+import ./keeping
 import ./overlay { Overlay }
 import ./scene { Scene }
 import ./secret { Alignment, Expression }
@@ -28,17 +30,17 @@ pub view Preview(films: Frozen<Films>, alignment: Alignment, label: Str) {
 }
 
 pub view Verdict(expression: Expression) {
-  live standing = draft.standing(expression)
+  live standing = keeping.standing(expression)
   live finest = millimeters(F64(2 * draft.design.spacing))
 
   // Each of these two buttons takes the other's place, and so hands it the focus.
   fn keep() {
-    draft.keep(expression)
+    keeping.keep(expression)
     Window.focus("show-again-{expression.name}")
   }
 
   fn show_again() {
-    draft.show_again(expression)
+    keeping.show_again(expression)
     Window.focus("keep-{expression.name}")
   }
 
@@ -49,7 +51,7 @@ pub view Verdict(expression: Expression) {
         "The parts ringed in red are under {@finest} wide, which is too fine for these stripes."
       </p>
       <div class="choices">
-        <button class="small" on.click={draft.thicken(expression)}>"Thicken"</button>
+        <button class="small" on.click={edits.thicken(expression)}>"Thicken"</button>
         <button id="keep-{expression.name}" class="small" on.click={keep()}>"Keep"</button>
       </div>
     } else if @standing == :kept {

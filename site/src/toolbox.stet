@@ -1,24 +1,26 @@
 // The brush's settings, the stripe spacing and Undo.
 import icons { Icon }
 import ./design { Design }
-import ./draft { Brush }
+import ./draft
+import ./edits
 import ./face { dots_per_cell }
+import ./strokes { Brush }
 import ./wording { millimeters }
 
 pub view Toolbox() {
-  live brush = draft.brush
+  live brush = strokes.brush
 
   <div class="toolbox">
     <div class="segmented" role="group" aria-label="Tool">
       <button
         aria-pressed={@brush.is_ink}
-        on.click={draft.choose_brush(Brush { ..@brush, is_ink: true })}
+        on.click={strokes.choose_brush(Brush { ..@brush, is_ink: true })}
       >
         <Icon name={icons.brush}/>"Ink"
       </button>
       <button
         aria-pressed={not @brush.is_ink}
-        on.click={draft.choose_brush(Brush { ..@brush, is_ink: false })}
+        on.click={strokes.choose_brush(Brush { ..@brush, is_ink: false })}
       >
         <Icon name={icons.eraser}/>"Erase"
       </button>
@@ -31,7 +33,7 @@ pub view Toolbox() {
         min="2"
         max="30"
         value={@brush.width}
-        on.input={draft.choose_brush(Brush { ..@brush, width: value })}
+        on.input={strokes.choose_brush(Brush { ..@brush, width: value })}
       />
       <b>{millimeters(F64(@brush.width * dots_per_cell))}</b>
     </div>
@@ -40,7 +42,7 @@ pub view Toolbox() {
         type="checkbox"
         role="switch"
         checked={@brush.is_mirrored}
-        on.change={draft.choose_brush(Brush { ..@brush, is_mirrored: checked })}
+        on.change={strokes.choose_brush(Brush { ..@brush, is_mirrored: checked })}
       />
       "Mirror"
     </label>
@@ -53,15 +55,15 @@ pub view Toolbox() {
         max="16"
         step="2"
         value={draft.design.spacing}
-        on.input={draft.set_design(Design { ..draft.design, spacing: value })}
+        on.input={edits.set_design(Design { ..draft.design, spacing: value })}
       />
       <b>{millimeters(F64(draft.design.spacing))}</b>
     </div>
     <div class="row">
-      <button class="ghost" disabled={not draft.can_undo} on.click={draft.step_back()}>
+      <button class="ghost" disabled={not edits.can_undo} on.click={edits.go_back()}>
         <Icon name={icons.undo_2}/>"Undo"
       </button>
-      <button class="ghost" disabled={not draft.can_redo} on.click={draft.step_forward()}>
+      <button class="ghost" disabled={not edits.can_redo} on.click={edits.go_forward()}>
         <Icon name={icons.redo_2}/>"Redo"
       </button>
     </div>

@@ -2,6 +2,7 @@
 import worker
 import ./design { Films }
 import ./draft
+import ./edits
 import ./face { Face }
 import ./finishing { Finishing }
 import ./masks { blank_mask }
@@ -9,6 +10,7 @@ import ./pad { Pad }
 import ./pad_keys { PadKeysHelp }
 import ./proofing { Preview, Verdict }
 import ./secret { Expression }
+import ./strokes
 import ./toolbox { Toolbox }
 import ./wording { describe_turn }
 
@@ -44,7 +46,7 @@ pub view Workshop(on.play) {
 }
 
 view Easel(expression: Expression, films: Frozen<Films>) {
-  fn replace_with(face: Face) { draft.set_face(expression, face) }
+  fn replace_with(face: Face) { edits.set_face(expression, face) }
 
   <article class="easel">
     <header>
@@ -57,7 +59,7 @@ view Easel(expression: Expression, films: Frozen<Films>) {
         class="ghost small"
         on.click={
           replace_with(blank_mask())
-          draft.choose_brush(draft.Brush { ..draft.brush, is_ink: false })
+          strokes.choose_brush(strokes.Brush { ..strokes.brush, is_ink: false })
         }
       >
         "Carve a mask"
