@@ -1,7 +1,7 @@
 // The dialog from which a pair is printed or downloaded.
 import browser
-import worker
 import widgets/dialog
+import ./background { in_background }
 import ./bill { Bill }
 import ./design { Design }
 import ./detail { Spacing }
@@ -24,7 +24,7 @@ pub view PrintDialog(bill: Bill, keeps: SavedKeeps, on.close) {
 
     @outlines = none
     wanted = @design
-    @outlines = await worker.run(() => outlines_of(wanted)) else outlines_of(wanted)
+    @outlines = await in_background(() => outlines_of(wanted))
   }
 
   <dialog.Dialog class="printing" aria-label="Print the fans" on.close={on.close()}>

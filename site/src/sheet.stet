@@ -60,14 +60,21 @@ fn place_on(plate: Plate, layer: Layer) -> Pose {
   }
 }
 
+// These are written out, since a clip-path is a style, and so can only take a name that's in the
+// source.
+table clip_id(layer: Layer) -> Literal {
+  :back  => "leaf-back"
+  :front => "leaf-front"
+}
+
 // A fan is drawn in the same way at both sizes, and then enlarged as a whole.
 view Piece(plate: Plate, layer: Layer, stripes: Str, pivot: Point, children: view()) {
   place = place_on(plate, layer)
 
   <g transform="translate({place.rivet.x} {place.rivet.y}) rotate({place.tilt})">
     <g id={layer.name} transform="scale({plate.size.scale()}) translate(0 {-pivot.y})">
-      <clipPath id="leaf-{layer.name}"><path d={leaf_outline()}/></clipPath>
-      <g clip-path={if layer == :front { "url(#leaf-front)" } else { "url(#leaf-back)" }}>
+      <clipPath id={clip_id(layer)}><path d={leaf_outline()}/></clipPath>
+      <g clip-path="url(#{clip_id(layer)})">
         <path class="stripes" transform="translate({pivot.x} {pivot.y}) scale(0.1)" d={stripes}/>
       </g>
       <Target layer={layer} pivot={pivot}/>

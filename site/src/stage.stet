@@ -1,6 +1,6 @@
 // The state of the stage.
-import worker
 import extra/gestures
+import ./background { in_background }
 import ./bill { Bill }
 import ./design { Films }
 import ./fan { Layer }
@@ -159,7 +159,7 @@ task weave_films {
   restart on @bill
 
   wanted = @bill
-  @films = Frozen.of(await worker.run(() => wanted.design().films()) else wanted.design().films())
+  @films = Frozen.of(await in_background(() => wanted.design().films()))
 }
 
 task record_finds {

@@ -1,5 +1,5 @@
 // The maker's half of the page.
-import worker
+import ./background { in_background }
 import ./design { Films }
 import ./draft
 import ./edits
@@ -23,7 +23,7 @@ pub view Workshop(on.play) {
 
     @is_weaving = true
     design = draft.design
-    @films = Frozen.of(await worker.run(() => design.films()) else design.films())
+    @films = Frozen.of(await in_background(() => design.films()))
     @is_weaving = false
   }
 
