@@ -16,11 +16,11 @@ table Room | label: Str {
   workshop | "Make your own"
 }
 
-type Step = back | forward
+type UndoKey = undo | redo
 
-const undo_keys: List<shortcuts.Command<Step>> = [
-  shortcuts.Command { id: Step.back, label: "Undo", keys: "mod+z" },
-  shortcuts.Command { id: Step.forward, label: "Redo", keys: "mod+shift+z" },
+const undo_keys: List<shortcuts.Command<UndoKey>> = [
+  shortcuts.Command { id: UndoKey.undo, label: "Undo", keys: "mod+z" },
+  shortcuts.Command { id: UndoKey.redo, label: "Redo", keys: "mod+shift+z" },
 ]
 
 var room = Room.theater
@@ -49,8 +49,8 @@ task open_link {
 }
 
 fn press(key: KeyEvent) {
-  if @room == :workshop and @listener.press(key, undo_keys) is some(step) {
-    if step == :back { edits.go_back() } else { edits.go_forward() }
+  if @room == :workshop and @listener.press(key, undo_keys) is some(pressed) {
+    if pressed == :undo { edits.go_back() } else { edits.go_forward() }
   }
 }
 

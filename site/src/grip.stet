@@ -39,10 +39,10 @@ pub fn hold_at(rig: Rig, at: Point, lifted: Layer? = none) -> Hold? {
 }
 
 // A drag is measured from where it began, so that a slow one can leave the pin or a face behind.
-pub data Grip { pointer: Int, hold: Hold, start: Rig, from: Point, trail: List<Step> = [] }
+pub data Grip { pointer: Int, hold: Hold, start: Rig, from: Point, trail: List<Waypoint> = [] }
 
 // The fan was moved on from this turn at this time.
-pub data Step { turn: F64, time: F64 }
+pub data Waypoint { turn: F64, time: F64 }
 
 pub fn Grip.moved_to(self, at: Point) -> Rig {
   match @hold {
@@ -51,14 +51,14 @@ pub fn Grip.moved_to(self, at: Point) -> Rig {
   }
 }
 
-pub fn Grip.note(edit self, step: Step) {
-  @trail.retain(earlier => step.time - earlier.time <= flick_time)
-  @trail.push(step)
+pub fn Grip.note(edit self, waypoint: Waypoint) {
+  @trail.retain(earlier => waypoint.time - earlier.time <= flick_time)
+  @trail.push(waypoint)
 }
 
-// Where a flick began, if it ends with this step.
-pub fn Grip.flick_origin(self, last: Step) -> Ticks {
-  first = @trail.first_where(step => last.time - step.time <= flick_time) else last
+// Where a flick began, if it ends with this waypoint.
+pub fn Grip.flick_origin(self, last: Waypoint) -> Ticks {
+  first = @trail.first_where(waypoint => last.time - waypoint.time <= flick_time) else last
   drawn_back = match @start.showing() {
     some(:first) => @start.turn() - first.turn
     some(:second) => first.turn - @start.turn()

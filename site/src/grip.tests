@@ -21,9 +21,9 @@ test "a pinned fan is turned from anywhere but its pin" {
 // The fan is at each of these turns for 200 ms, and is let go as it reaches the last.
 fn origin_of(start: Rig, turns: [F64]) -> F64 {
   var grip = Grip { pointer: 1, hold: :turn(:front), start, from: Point {} }
-  steps = List.filled_by(turns.size, i => Step { turn: turns[i], time: 200.0 * F64(i) })
-  for step in steps[..steps.size - 1] { grip.note(step) }
-  F64(grip.flick_origin(steps[steps.size - 1])) / 100.0
+  waypoints = List.filled_by(turns.size, i => Waypoint { turn: turns[i], time: 200.0 * F64(i) })
+  for waypoint in waypoints[..waypoints.size - 1] { grip.note(waypoint) }
+  F64(grip.flick_origin(waypoints[waypoints.size - 1])) / 100.0
 }
 
 test "a flick begins where the fan lately was, or at the face that the hand drew back from" {

@@ -5,7 +5,7 @@ import ./bill { Bill }
 import ./design { Films }
 import ./fan { Layer }
 import ./geometry { Point, point }
-import ./grip { Grip, Step, angle_swept, hold_at }
+import ./grip { Grip, Waypoint, angle_swept, hold_at }
 import ./masks { Act }
 import ./rig { Rig, stage_width, to_ticks }
 import ./scene { Scene }
@@ -122,8 +122,8 @@ pub fn grab(event: PointerEvent) {
 
 pub fn drag(event: PointerEvent) {
   held = grip_of(event) else return
-  (step, moved) = (step_at(event), held.moved_to(on_stage(event)))
-  if edit @grip is some(grip) { grip.note(step) }
+  (waypoint, moved) = (waypoint_at(event), held.moved_to(on_stage(event)))
+  if edit @grip is some(grip) { grip.note(waypoint) }
   @rig = moved
   motion = gestures.Motion { x: event.x, y: event.y, dx: event.dx, dy: event.dy, pointer_count: 1 }
   @flick.add(motion, event.time_stamp)
@@ -132,7 +132,7 @@ pub fn drag(event: PointerEvent) {
 pub fn let_go(event: PointerEvent) {
   held = grip_of(event) else return
   swing = if held.hold is :turn(_) { to_ticks(swing_after(event)) } else { 0 }
-  move_to(@rig.flicked(held.flick_origin(step_at(event)), swing))
+  move_to(@rig.flicked(held.flick_origin(waypoint_at(event)), swing))
 }
 
 pub fn lose_grip(event: PointerEvent) {
@@ -143,7 +143,9 @@ fn grip_of(event: PointerEvent) -> Grip? {
   if @grip?.pointer == event.id { @grip } else { none }
 }
 
-fn step_at(event: PointerEvent) -> Step { Step { turn: @rig.turn(), time: event.time_stamp } }
+fn waypoint_at(event: PointerEvent) -> Waypoint {
+  Waypoint { turn: @rig.turn(), time: event.time_stamp }
+}
 
 fn swing_after(event: PointerEvent) -> F64 {
   (across, down) = @flick.speed(event.time_stamp) else return 0.0

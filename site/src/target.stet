@@ -30,11 +30,12 @@ spec fn is_inked(layer: Layer, radius: Int) -> Bool {
   any ring in rings_of(layer) { ring.inner <= radius <= ring.outer }
 }
 
-spec fn is_ringed(radius: Int) -> Bool { 1000 <= radius <= 6500 }
+// The part of the target that has rings.
+spec fn is_on_target(radius: Int) -> Bool { 1000 <= radius <= 6500 }
 
 // With the pins true, a point is equally far from both at any angle.
 pub proof fn true_pins_are_dark(radius: Int) {
-  require is_ringed(radius)
+  require is_on_target(radius)
   claim is_inked(:back, radius) or is_inked(:front, radius)
 }
 
@@ -48,9 +49,9 @@ pub proof fn untrue_pins_let_light_through(size: PrintSize, apart: Int) {
   require 100 <= apart <= 12_000
   claim any back: Int {
     any front: Int {
-      is_ringed(back)
+      is_on_target(back)
         and not is_inked(:back, back)
-        and is_ringed(front)
+        and is_on_target(front)
         and not is_inked(:front, front)
         and circles_cross(size, back, front, apart)
     }

@@ -8,10 +8,11 @@ import ./finishing { Finishing }
 import ./masks { blank_mask }
 import ./pad { Pad }
 import ./pad_keys { PadKeysHelp }
-import ./proofing { Preview, Verdict }
+import ./preview { Preview }
 import ./secret { Expression }
 import ./strokes
 import ./toolbox { Toolbox }
+import ./verdict { Verdict }
 import ./wording { describe_turn }
 
 pub view Workshop(on.play) {

@@ -1,33 +1,10 @@
-// What the maker is told about a face: how it comes out in the fans, and what is too fine for them.
+// The note under a pad, which warns of detail that's too fine and offers "Thicken" and "Keep".
 import icons { Icon }
-import ./design { Films }
 import ./draft
 import ./edits
-import ./face { cells_across, dots_per_cell }
-import ./geometry { Pose }
 import ./keeping
-import ./overlay { Overlay }
-import ./scene { Scene }
-import ./secret { Alignment, Expression }
-import ./shading { pad_corner }
+import ./secret { Expression }
 import ./wording { millimeters }
-
-const pad_dots = cells_across * dots_per_cell
-
-// This is no mock-up. It's the two real films, overlaid at the recorded alignment.
-pub view Preview(films: Frozen<Films>, alignment: Alignment, label: Str) {
-  pivot = pad_corner.times(-1.0)
-  back = Pose { rivet: pivot.minus(alignment.pivot) }
-  front = Pose { rivet: pivot, tilt: F64(alignment.turn) }
-
-  <Overlay
-    films={films}
-    scene={Scene { back, front }}
-    width={pad_dots}
-    height={pad_dots}
-    label={label}
-  />
-}
 
 pub view Verdict(expression: Expression) {
   live standing = keeping.standing(expression)

@@ -1,5 +1,4 @@
-import test_tabs { css, in_row, role }
-import ./helpers/theater_page { settle, tone_of }
+import test_tabs { css, in_row }
 import ./helpers/workshop_page { color_on_pad, draw_line, open_empty_workshop }
 
 with test_tabs
@@ -49,20 +48,6 @@ test "a line that suits fine stripes is too fine for coarse ones" {
   tab.type("Stripe spacing", "14")
   expect tab.texts(css(".slider b")) == ["2.4 mm", "1.4 mm"]
   expect tab.texts(css(".verdict p")) == [warning("2.8 mm"), empty]
-}
-
-test "each preview shows its own drawing, the right way round" {
-  set_time_limit(120s)
-  tab = open_empty_workshop()
-  tab.click("Mirror")
-  tab.type("Brush", "30")
-  draw_line(tab, "second", (50.0, 60.0), (50.0, 60.0))
-  settle()
-  (first, second) =
-    (role(:img, "The first face in the fans"), role(:img, "The second face in the fans"))
-  expect tone_of(tab, second, 200.0, 240.0) == "dark"
-  expect tone_of(tab, second, 480.0, 240.0) == "striped"
-  expect tone_of(tab, first, 200.0, 240.0) == "striped"
 }
 
 test "the pad and the print dialog both pass a bold face, and both warn of a thin nose" {
