@@ -1,7 +1,5 @@
 .prompter { display: grid; gap: 0.9rem }
 
-/* The cue keeps its height, so that the controls don't move while they're being used. */
-.cue { min-height: 7rem }
 .cue h2 { margin: 0 0 0.3rem; font: 1.7rem/1.2 var(--font-heading) }
 .cue p { margin: 0; color: #e3cfc2 }
 .cue .revealed { color: #ffd98a; font-style: italic; text-shadow: 0 0 1.2rem #ffab40 }
@@ -23,7 +21,3 @@
 .segmented { display: flex; width: 100% }
 .segmented button { flex: auto }
 summary { color: var(--muted-foreground); font-weight: normal }
-
-@media (width < 40rem), (width < 58rem) and (orientation: portrait) {
-  .cue { min-height: 5.25rem }
-}

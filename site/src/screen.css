@@ -15,11 +15,3 @@
 .pivot-mark { fill: var(--front-fan); stroke: var(--front-fan); stroke-opacity: 0.3; stroke-width: 26 }
 
 .waiting { position: absolute; inset: 40% 0 auto; color: #6b3410; font: italic 1.4rem var(--font-heading); text-align: center; forced-color-adjust: auto }
-
-/* A phone shows just the middle of the stage, so that the face is large enough to see. */
-@media (width < 40rem) {
-  .screen { width: 160%; margin-inline: -30% }
-
-  /* A finger on the stage never scrolls, so it has to leave some of the window free. */
-  .proscenium { justify-self: center; width: min(100%, (100svh - 5.25rem) * 1250 / 1220) }
-}

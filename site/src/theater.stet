@@ -1,11 +1,12 @@
 // The player's half of the page.
 import icons { Icon }
 import ./prompter { Prompter }
+import ./rig { stage_height, stage_width }
 import ./screen { Screen }
 import ./stage
 
 pub view Theater() {
-  <div class="theater">
+  <div class="theater" style.--stage-width={stage_width} style.--stage-height={stage_height}>
     <Playbill/>
     <Screen/>
     <Prompter/>
