@@ -24,6 +24,12 @@
 
 [role="tabpanel"] { margin: 0; padding: 0 }
 
+/* A high-contrast theme takes backgrounds away. The stripes are black on clear, and the "How close"
+   bar is nothing but backgrounds, so these keep their own colors. Words on one still follow the
+   theme, like all other words. */
+.own-colors { forced-color-adjust: none }
+.own-colors p { forced-color-adjust: auto }
+
 @page { margin: 10mm }
 
 @media print {

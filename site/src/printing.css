@@ -8,7 +8,7 @@ ol { display: grid; gap: 0.6rem; margin: 0; padding-inline-start: 1.3rem }
   .printing { width: min(54rem, 94vw); max-width: none }
   .layout { display: grid; grid-template-columns: repeat(auto-fit, minmax(min(100%, 18rem), 1fr)); gap: 1.75rem; align-items: center }
   .sheets { display: grid; grid-auto-flow: column; grid-auto-columns: minmax(0, 1fr); gap: 0.5rem }
-  .sheet { aspect-ratio: 188 / 256; border-radius: 6px; background: white; forced-color-adjust: none }
+  .sheet { aspect-ratio: 188 / 256; border-radius: 6px; background: white }
 }
 
 @media print {

@@ -31,7 +31,7 @@ pub view PrintDialog(bill: Bill, keeps: SavedKeeps, on.close) {
     <div class="layout">
       <div class="sheets">
         for plate in @size.plates() {
-          <div class="sheet">
+          <div class="sheet own-colors">
             if @outlines is some(outlines) {
               <Sheet
                 plate={plate}

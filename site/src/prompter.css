@@ -8,7 +8,7 @@
 .gauge > span { color: var(--muted-foreground) }
 .gauge > :last-child { grid-column: 1 / -1; width: 100%; margin: 0 }
 
-.heat { display: flex; justify-content: end; height: 0.5rem; overflow: clip; border-radius: 1rem; background: linear-gradient(90deg, #3f7fb5, #ffd98a 55%, var(--front-fan)); forced-color-adjust: none }
+.heat { display: flex; justify-content: end; height: 0.5rem; overflow: clip; border-radius: 1rem; background: linear-gradient(90deg, #3f7fb5, #ffd98a 55%, var(--front-fan)) }
 .heat div { background: #3d2226; transition: width 0.15s }
 
 .finds { display: grid; gap: 0.5rem; margin: 0; padding: 0; list-style: none }

@@ -70,7 +70,7 @@ view Gauges() {
   <div class="gauge">
     <span>"How close"</span>
     <b id="warmth">{word_for(@percent)}</b>
-    <div class="heat" role="meter" aria-label="How close" aria-valuenow={@percent}>
+    <div class="heat own-colors" role="meter" aria-label="How close" aria-valuenow={@percent}>
       <div style.width="{100 - @percent}%"></div>
     </div>
   </div>

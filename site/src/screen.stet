@@ -23,7 +23,7 @@ pub view Screen() {
     tabindex="0"
     on.keydown={press(event)}
   >
-    <div class="screen">
+    <div class="screen own-colors">
       <Frames/>
       if stage.films is some(films) {
         <Stripes films={films}/>

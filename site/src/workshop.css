@@ -9,7 +9,7 @@
 figure { margin: 0; min-width: 0 }
 figcaption { margin-top: 0.6rem; color: var(--muted-foreground); text-align: center }
 
-.porthole { overflow: clip; border-radius: 50%; background: #fff6de; box-shadow: 0 0 0 3px #ffffff1a; forced-color-adjust: none; transition: opacity 0.2s }
+.porthole { overflow: clip; border-radius: 50%; background: #fff6de; box-shadow: 0 0 0 3px #ffffff1a; transition: opacity 0.2s }
 .porthole :global(canvas) { display: block; width: 100% }
 .weaving .porthole { opacity: 0.55 }
 

@@ -69,7 +69,7 @@ view Easel(expression: Expression, films: Frozen<Films>) {
     <figure><Pad expression={expression}/><figcaption>"Draw here"</figcaption></figure>
     <figure>
       alignment = draft.design.secret().alignment(expression)
-      <div class="porthole">
+      <div class="porthole own-colors">
         <Preview
           films={films}
           alignment={alignment}
