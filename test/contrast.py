@@ -6,7 +6,7 @@ The page tests can't do this, since they can't force colors.
 import json, sys
 
 sys.dont_write_bytecode = True
-from paper import open_page
+from helpers.chromium import open_page
 
 
 def value_of(tab, script):
@@ -45,9 +45,7 @@ def main():
     with open_page() as tab:
         tab.call("Emulation.setDeviceMetricsOverride", width=1280, height=1100, deviceScaleFactor=1, mobile=False)
         set_theme(tab, "none", "dark")
-        for label in ["Mark the pivot", "Pin it for me", "Find a face for me"]:
-            tab.click(label)
-        tab.wait_for("document.querySelectorAll('.finds button').length == 1")
+        tab.find_faces(1)
         check(tab, 2)
         tab.click("Make your own")
         tab.wait_for("document.querySelector('.easels:not(.weaving)') != null")

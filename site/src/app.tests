@@ -1,7 +1,9 @@
 import test_tabs { css, open_tab }
 import ./code { to_code }
+import ./helpers/theater_page {
+  find_a_face, open_theater, pin_by_hints, settle, solve, tone_on_face,
+}
 import ./helpers/tones { checkered }
-import ./helpers/theater_page { open_theater, settle, tone_on_face }
 import ./helpers/workshop_page { draw_line, open_empty_workshop, open_workshop }
 
 with test_tabs
@@ -21,8 +23,8 @@ test "a friend finds the maker's drawing through a link, at the maker's angle" {
 
   friend = open_tab("/#{code}", browser: "friend")
   friend.set_frame_rate(2)
-  for offer in ["Mark the pivot", "Pin it for me", "Find a face for me"] { friend.click(offer) }
-  settle()
+  pin_by_hints(friend)
+  find_a_face(friend)
   expect friend.attribute("A friend's pair", "aria-pressed") == "true"
   expect [-35.0, 35.0].map(x => tone_on_face(friend, x, -25.0)) == ["dark", "striped"]
   expect tab.texts(css("figcaption"))[1] == "The fans, overlaid at {friend.texts(css("#angle"))[0]}"
@@ -42,11 +44,7 @@ test "the playbill lists the maker's pair once, however often it's tried" {
 test "a second friend's pair takes the place of the first, and isn't solved with it" {
   set_time_limit(120s)
   tab = open_theater(address: "/#{to_code(checkered(8, 7))}")
-  for offer in ["Mark the pivot", "Pin it for me", "Find a face for me", "Find a face for me"] {
-    tab.click(offer)
-    settle()
-  }
-
+  solve(tab)
   expect tab.is_visible("A friend's pair (solved)")
   tab.visit("/#{to_code(checkered(10, 8))}")
   settle()

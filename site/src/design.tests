@@ -2,8 +2,8 @@ import codec
 import sha256
 import ./detail { Spacing }
 import ./face { Face }
-import ./geometry { Point, Pose, point, polar }
-import ./helpers/tones { Laid, checkered, tones_of }
+import ./geometry { Point, point, polar }
+import ./helpers/tones { Laid, checkered, from_pivot, tones_of }
 import ./secret { Alignment, Expression }
 
 // Neither face is symmetrical, so a flip or a swap would show.
@@ -15,13 +15,11 @@ fn halves(spacing: Spacing, seed: u16) -> Design {
 
 // How much is dark in a square that is centered on a cell of the pad, and is `width` dots wide.
 fn percent_dark(films: Films, alignment: Alignment, cell: (Int, Int), width: Int = 100) -> Int {
-  pivot = point(340.0, 970.0)
-  back_at = films.back.placed(Pose { rivet: pivot.minus(alignment.pivot) })
-  front_at = films.front.placed(Pose { rivet: pivot, tilt: F64(alignment.turn) })
+  (laid, middle) = (Laid(films, alignment), from_pivot(point(F64(cell.0), F64(cell.1))))
   var dark = 0
-  for y in 4 * cell.1 - width / 2..4 * cell.1 + width / 2 {
-    for x in 4 * cell.0 - width / 2..4 * cell.0 + width / 2 {
-      if films.back.darkens(back_at, x, y) or films.front.darkens(front_at, x, y) { dark += 1 }
+  for down in -width / 2..width / 2 {
+    for across in -width / 2..width / 2 {
+      if laid.is_dark(middle.plus(point(F64(across), F64(down)))) { dark += 1 }
     }
   }
 

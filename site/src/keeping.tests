@@ -2,7 +2,7 @@
 import test_tabs { BrowserTab, css, in_row, open_tab, role }
 import ./code { from_code }
 import ./face { Face, cell_count }
-import ./helpers/theater_page { settle }
+import ./helpers/theater_page { settle, solve }
 import ./helpers/workshop_page {
   color_on_pad, draw_line, from_middle, open_unmirrored_workshop, open_workshop,
 }
@@ -186,11 +186,7 @@ test "Print this pair warns of a kept line, in a friend's pair or the maker's ow
   }
 
   expect tab.attribute(pair, "aria-pressed") == "true"
-  for offer in ["Mark the pivot", "Pin it for me", "Find a face for me", "Find a face for me"] {
-    tab.click(offer)
-    settle()
-  }
-
+  solve(tab)
   expect print_warnings(tab, button: "Print this pair") == [print_warning("first")]
   tab.click("Make your own")
   expect_kept(tab)

@@ -1,8 +1,8 @@
 import test_tabs { BrowserTab, css, in_row, role }
-import ./helpers/kit { Kit }
 import ./code { to_code }
 import ./face { Face }
-import ./helpers/theater_page { open_theater, settle, tone_on_face }
+import ./helpers/kit { Kit }
+import ./helpers/theater_page { open_theater, settle, solve, tone_on_face }
 import ./helpers/workshop_page {
   color_on_pad, draw_line, from_middle, open_unmirrored_workshop, open_workshop,
 }
@@ -160,19 +160,6 @@ test "the maker is warned again before printing" {
   tab.type("Stripe spacing", "16")
   tab.click("Print on film")
   expect tab.has_text(css("dialog .alert"), "Some of the first face is too fine")
-}
-
-fn find_a_face(tab: BrowserTab) {
-  tab.click("Find a face for me")
-  settle()
-}
-
-fn solve(tab: BrowserTab) {
-  for offer in ["Mark the pivot", "Pin it for me"] { tab.click(offer) }
-  for _ in 0..2 {
-    expect not tab.is_visible("Print this pair")
-    find_a_face(tab)
-  }
 }
 
 fn download_small(tab: BrowserTab) -> Kit {

@@ -1,5 +1,7 @@
 import test_tabs { BrowserTab, css, wait }
-import ./helpers/theater_page { drag, open_theater, screen, settle }
+import ./helpers/theater_page {
+  drag, find_a_face, flick, open_theater, pin_by_hints, screen, settle, solve, take_hold,
+}
 
 with test_tabs
 
@@ -9,8 +11,7 @@ fn finds(tab: BrowserTab) -> List<Text> { tab.texts(css(".finds li")) }
 
 fn open_pinned() -> BrowserTab {
   tab = open_theater()
-  tab.click("Mark the pivot")
-  tab.click("Pin it for me")
+  pin_by_hints(tab)
   settle()
   tab
 }
@@ -19,13 +20,11 @@ test "help leads through the whole game, and each face's alignment is recorded" 
   set_time_limit(120s)
   tab = open_pinned()
   expect readings(tab) == ["Find the angle", "Cool", "34° left"]
-  tab.click("Find a face for me")
-  settle()
+  find_a_face(tab)
   expect readings(tab) == ["Comedy", "There!", "17° left"]
   expect tab.has_text(css(".cue"), "Flick the red fan right.")
   expect finds(tab) == ["Comedy, 17° left Pin 3.3 mm left, 1.1 mm down", "Still hidden"]
-  tab.click("Find a face for me")
-  settle()
+  find_a_face(tab)
   expect finds(tab)[1] == "Tragedy, 14° right Pin 3.3 mm left, 1.1 mm down"
 
   tab.click("Next pair")
@@ -46,11 +45,7 @@ test "the pair after the last is the first" {
   set_time_limit(120s)
   tab = open_theater()
   tab.click("The Fool")
-  for offer in ["Mark the pivot", "Pin it for me", "Find a face for me", "Find a face for me"] {
-    tab.click(offer)
-    settle()
-  }
-
+  solve(tab)
   tab.click("Next pair")
   expect tab.attribute("The Player", "aria-pressed") == "true"
   expect readings(tab)[0] == "Find the pivot" and tab.is_visible("The Fool (solved)")
@@ -92,27 +87,10 @@ test "the gauge points to the face that is still hidden" {
   expect readings(tab)[1] == "Cold"
 }
 
-// Moves the hand along a level line in 100 ms, and lets go while it's still moving.
-fn flick(tab: BrowserTab, from: F64, to: F64, y: F64) {
-  for i in 1..=5 {
-    wait(20ms)
-    tab.point_at(screen(), from + (to - from) * F64(i) / 5.0, y)
-  }
-
-  tab.pointer_up()
-  settle()
-}
-
-fn take_hold(tab: BrowserTab, x: F64, y: F64) {
-  tab.point_at(screen(), x, y)
-  tab.pointer_down()
-}
-
 test "a flick of any length, anywhere on the leaf, goes from each face to the other" {
   set_time_limit(120s)
   (tab, y) = (open_pinned(), each(200.0, 500.0, 800.0))
-  tab.click("Find a face for me")
-  settle()
+  find_a_face(tab)
   for length in [200.0, 400.0, 700.0, 1100.0] {
     take_hold(tab, 800.0, y)
     flick(tab, 800.0, 800.0 + length, y)
@@ -137,8 +115,7 @@ test "a face that a slow drag has left behind doesn't catch the flick that ends 
 test "a hand that draws back first still flicks from one face to the other" {
   set_time_limit(120s)
   tab = open_pinned()
-  tab.click("Find a face for me")
-  settle()
+  find_a_face(tab)
   take_hold(tab, 800.0, 390.0)
   tab.point_at(screen(), 750.0, 390.0)
   wait(1s)
@@ -175,8 +152,7 @@ test "a drag whose end is never heard lets go of the fan" {
 test "starting over in the middle of a drag ends the drag" {
   set_time_limit(120s)
   tab = open_pinned()
-  tab.point_at(screen(), 1000.0, 390.0)
-  tab.pointer_down()
+  take_hold(tab, 1000.0, 390.0)
   tab.press_in("Start over", "enter")
   tab.point_at(screen(), 1214.0, 390.0)
   tab.pointer_up()

@@ -1,5 +1,7 @@
-import test_tabs { BrowserTab, css, role, wait }
-import ./helpers/theater_page { drag, open_theater, screen, settle, tone_at, tone_on_face }
+import test_tabs { BrowserTab, css, role }
+import ./helpers/theater_page {
+  drag, flick, open_theater, pin_by_hints, settle, take_hold, tone_at, tone_on_face,
+}
 
 with test_tabs
 
@@ -43,15 +45,8 @@ test "slide to the pivot, turn to one face, and flick to the other" {
   expect face_seen(tab) == "Comedy"
 
   // The hand itself goes only 10 of the 31 degrees.
-  tab.point_at(screen(), 1000.0, 390.0)
-  tab.pointer_down()
-  for i in 1..=3 {
-    wait(16ms)
-    tab.point_at(screen(), 1000.0 + 40.0 * F64(i), 390.0)
-  }
-
-  tab.pointer_up()
-  settle()
+  take_hold(tab, 1000.0, 390.0)
+  flick(tab, 1000.0, 1120.0, 390.0, moves: 3, pause: 16ms)
   expect face_seen(tab) == "Tragedy"
 }
 
@@ -62,15 +57,8 @@ test "a long flick from one face stops at the other" {
   drag(tab, (1000.0, 390.0), (1200.0, 390.0))
 
   // The hand itself goes 39 degrees, which is 8 past Tragedy.
-  tab.point_at(screen(), 800.0, 490.0)
-  tab.pointer_down()
-  for i in 1..=7 {
-    wait(16ms)
-    tab.point_at(screen(), 800.0 + 60.0 * F64(i), 490.0)
-  }
-
-  tab.pointer_up()
-  settle()
+  take_hold(tab, 800.0, 490.0)
+  flick(tab, 800.0, 1220.0, 490.0, moves: 7, pause: 16ms)
   expect face_seen(tab) == "Tragedy"
 }
 
@@ -155,6 +143,7 @@ test "with reduced motion, each move is made at once" {
   set_time_limit(120s)
   tab = open_theater()
   tab.set_reduced_motion(true)
-  for offer in ["Mark the pivot", "Pin it for me", "Find a face for me"] { tab.click(offer) }
+  pin_by_hints(tab)
+  tab.click("Find a face for me")
   expect tab.is_visible(role(:img, "The stripes form a mask: Comedy"))
 }
