@@ -4,7 +4,7 @@ import ./helpers/theater_page {
   find_a_face, open_theater, pin_by_hints, settle, solve, tone_on_face,
 }
 import ./helpers/tones { checkered }
-import ./helpers/workshop_page { draw_line, open_empty_workshop, open_workshop }
+import ./helpers/workshop_page { draw_line, link_code, open_empty_workshop, open_workshop }
 
 with test_tabs
 
@@ -17,11 +17,8 @@ test "a friend finds the maker's drawing through a link, at the maker's angle" {
   before = tab.texts(css("figcaption"))
   tab.click("New pivot and angles")
   expect tab.texts(css("figcaption")) != before
-  tab.click("Copy a link for a friend")
-  link = tab.copied() else panic("a link was copied")
-  code = link.cut('#').1 else panic("the link has a code")
 
-  friend = open_tab("/#{code}", browser: "friend")
+  friend = open_tab("/#{link_code(tab)}", browser: "friend")
   friend.set_frame_rate(2)
   pin_by_hints(friend)
   find_a_face(friend)

@@ -1,20 +1,15 @@
 // "Keep" and "Show it again", as a maker meets them. The pads count in cells of 0.4 mm.
 import test_tabs { BrowserTab, css, in_row, open_tab, role }
-import ./code { from_code }
-import ./face { Face, cell_count }
+import ./face { cell_count }
+import ./helpers/print_dialog { download_small, print_warning, print_warnings }
 import ./helpers/theater_page { settle, solve }
 import ./helpers/workshop_page {
-  color_on_pad, draw_line, from_middle, open_unmirrored_workshop, open_workshop,
+  bold_note, buttons, color_on_pad, draw_line, drawn_design, empty_note, from_middle, kept_note,
+  link, link_code, notes, open_unmirrored_workshop, open_workshop, reload, ring_count, warning,
 }
 import ./mend { mended }
 
 with test_tabs
-
-const bold = "Every detail is bold enough for these stripes."
-const kept = "Fine detail kept."
-
-const warning =
-  "The parts ringed in red are under 1.6 mm wide, which is too fine for these stripes."
 
 fn open_sample() -> BrowserTab {
   tab = open_workshop()
@@ -35,39 +30,18 @@ fn open_with_kept_whisker() -> BrowserTab {
   tab
 }
 
-fn notes(tab: BrowserTab) -> List<Text> { tab.texts(css(".verdict p")) }
-
-fn buttons(tab: BrowserTab) -> List<Text> { tab.texts(css(".verdict button")) }
-
 // The middle of each ring, as "x,y".
 fn rings(tab: BrowserTab) -> List<Text> {
-  List.filled_by(tab.count(css(".pad circle")), i => {
+  List.filled_by(ring_count(tab), i => {
     ring = css(".pad circle:nth-of-type({i + 1})")
     "{tab.attribute(ring, "cx") else "none"},{tab.attribute(ring, "cy") else "none"}"
   })
 }
 
 fn expect_kept(tab: BrowserTab) {
-  expect notes(tab) == [kept, bold] and buttons(tab) == ["Show it again"]
-  expect tab.count(css(".pad circle")) == 0 and tab.count(css(".too-fine")) == 0
+  expect notes(tab) == [kept_note, bold_note] and buttons(tab) == ["Show it again"]
+  expect ring_count(tab) == 0 and tab.count(css(".too-fine")) == 0
   expect color_on_pad(tab, "first", 85.0, 25.0) == "ink"
-}
-
-fn reload(tab: BrowserTab) {
-  tab.reload()
-  tab.click("Make your own")
-}
-
-fn link(tab: BrowserTab) -> Text {
-  tab.set_clipboard("")
-  tab.click("Copy a link for a friend")
-  tab.copied() else panic("a link was copied")
-}
-
-fn link_code(tab: BrowserTab) -> Text { link(tab).cut('#').1 else panic("a link has a code") }
-
-fn first_face(tab: BrowserTab) -> Face {
-  from_code(link_code(tab))?.first else panic("a link has a design")
 }
 
 // The fans' preview, in a line of pixels down across the whisker.
@@ -81,10 +55,10 @@ fn fans_across_whisker(tab: BrowserTab) -> List<Int> {
 test "Keep takes the rings and the red off the pad, and leaves the fans as they were" {
   set_time_limit(120s)
   tab = open_sample()
-  expect notes(tab) == [bold, bold] and buttons(tab).is_empty()
+  expect notes(tab) == [bold_note, bold_note] and buttons(tab).is_empty()
   draw_whisker(tab)
-  expect notes(tab) == [warning, bold] and buttons(tab) == ["Thicken", "Keep"]
-  expect color_on_pad(tab, "first", 85.0, 25.0) == "red" and rings(tab).size == 5
+  expect notes(tab) == [warning(), bold_note] and buttons(tab) == ["Thicken", "Keep"]
+  expect color_on_pad(tab, "first", 85.0, 25.0) == "red" and ring_count(tab) == 5
   expect tab.count(css(".too-fine")) == 1
   fans = fans_across_whisker(tab)
   tab.click("Keep")
@@ -115,51 +89,37 @@ test "Show it again brings back the same rings for good, and Thicken then does a
   set_time_limit(120s)
   tab = open_sample()
   draw_whisker(tab)
-  (before, face) = (rings(tab), first_face(tab))
+  (before, face) = (rings(tab), drawn_design(tab).first)
   tab.click("Keep")
   tab.click("Show it again")
   expect rings(tab) == before and buttons(tab) == ["Thicken", "Keep"]
   reload(tab)
-  expect rings(tab) == before and notes(tab) == [warning, bold]
+  expect rings(tab) == before and notes(tab) == [warning(), bold_note]
   tab.click("Thicken")
-  expect first_face(tab) == mended(face, 8) and notes(tab) == [bold, bold]
+  expect drawn_design(tab).first == mended(face, 8) and notes(tab) == [bold_note, bold_note]
 }
 
-fn small_sheet(tab: BrowserTab) -> Text {
+fn link_and_sheet(tab: BrowserTab) -> (Text, Text) {
   tab.click("Print on film")
-  settle()
-  tab.click("Download SVG")
+  sheet = download_small(tab)
   tab.click("Close")
-  tab.downloads().last()?.text() else panic("a sheet was downloaded")
+  (link(tab), sheet)
 }
 
 test "keeping changes neither the link nor the sheet, and is no step to undo" {
   set_time_limit(120s)
   tab = open_sample()
   draw_whisker(tab)
-  before = (link(tab), small_sheet(tab))
+  before = link_and_sheet(tab)
   for button in ["Keep", "Show it again", "Keep"] {
     tab.click(button)
-    expect (link(tab), small_sheet(tab)) == before
+    expect link_and_sheet(tab) == before
   }
 
   expect tab.downloads().size == 4
   tab.click("Undo")
-  expect notes(tab) == [bold, bold] and color_on_pad(tab, "first", 85.0, 25.0) == "paper"
+  expect notes(tab) == [bold_note, bold_note] and color_on_pad(tab, "first", 85.0, 25.0) == "paper"
   expect tab.is_disabled("Undo")
-}
-
-fn print_warnings(tab: BrowserTab, button: Str = "Print on film") -> List<Text> {
-  tab.click(button)
-  warnings = tab.texts(css("dialog .alert"))
-  tab.click("Large")
-  expect tab.texts(css("dialog .alert")) == warnings
-  tab.click("Close")
-  warnings
-}
-
-fn print_warning(name: Str) -> Text {
-  "Some of the {name} face is too fine for the stripes, and may be lost."
 }
 
 test "Print on film mentions just the faces that are ringed, at both sizes" {
@@ -168,10 +128,10 @@ test "Print on film mentions just the faces that are ringed, at both sizes" {
   draw_whisker(tab)
   draw_whisker(tab, name: "second", y: 12.0)
   tab.click(in_row("The first face", "Keep"))
-  expect notes(tab) == [kept, warning] and color_on_pad(tab, "second", 85.0, 12.0) == "red"
+  expect notes(tab) == [kept_note, warning()] and color_on_pad(tab, "second", 85.0, 12.0) == "red"
   expect print_warnings(tab) == [print_warning("second")]
   tab.click("Keep")
-  expect notes(tab) == [kept, kept] and print_warnings(tab).is_empty()
+  expect notes(tab) == [kept_note, kept_note] and print_warnings(tab).is_empty()
   draw_whisker(tab, y: 90.0)
   expect print_warnings(tab) == [print_warning("first")]
 }
@@ -204,10 +164,10 @@ test "a face whose kept line is rubbed out, or that is cleared, has its usual no
   tab = open_with_kept_whisker()
   if each(true, false) {
     rub_out_whisker(tab)
-    expect notes(tab) == [bold, bold]
+    expect notes(tab) == [bold_note, bold_note]
   } else {
     tab.click(in_row("The first face", "Clear"))
-    expect notes(tab) == ["There's nothing to hide yet. Two eyes and a mouth will do.", bold]
+    expect notes(tab) == [empty_note, bold_note]
   }
 
   expect buttons(tab).is_empty()
@@ -217,7 +177,7 @@ test "fine detail that's drawn after Keep is ringed alone, and can be kept too" 
   set_time_limit(120s)
   tab = open_with_kept_whisker()
   draw_whisker(tab, y: 90.0)
-  expect notes(tab) == [warning, bold] and buttons(tab) == ["Thicken", "Keep"]
+  expect notes(tab) == [warning(), bold_note] and buttons(tab) == ["Thicken", "Keep"]
   expect [25.0, 90.0].map(y => color_on_pad(tab, "first", 85.0, y)) == ["ink", "red"]
   expect rings(tab) == ["69.5,89.5", "77.5,89.5", "85.5,89.5", "93.5,89.5", "100.5,90.5"]
   tab.click("Keep")
@@ -236,13 +196,13 @@ test "a line that's drawn where a kept one was is ringed, and Undo brings the fi
   }
 
   draw_whisker(tab)
-  expect notes(tab) == [warning, bold] and rings(tab).size == 5
+  expect notes(tab) == [warning(), bold_note] and ring_count(tab) == 5
   for _ in 0..2 { tab.click("Undo") }
   expect_kept(tab)
   for step in ["Undo", "Redo"] { tab.click(step) }
   expect_kept(tab)
   for _ in 0..2 { tab.click("Redo") }
-  expect notes(tab) == [warning, bold] and rings(tab).size == 5
+  expect notes(tab) == [warning(), bold_note] and ring_count(tab) == 5
 }
 
 test "Undo and Redo take back neither Keep nor Show it again" {
@@ -253,7 +213,7 @@ test "Undo and Redo take back neither Keep nor Show it again" {
   for step in ["Keep", "Undo"] { tab.click(step) }
   expect_kept(tab)
   for step in ["Redo", "Show it again", "Undo"] { tab.click(step) }
-  expect notes(tab) == [warning, bold]
+  expect notes(tab) == [warning(), bold_note]
   for step in ["Keep", "Redo"] { tab.click(step) }
   expect_kept(tab)
 }
@@ -268,7 +228,7 @@ test "two tabs share what is kept, and keeping in one leaves the other its Undo"
   expect_kept(other)
   other.click("Show it again")
   tab.click("Undo")
-  expect notes(tab) == [warning, bold] and notes(other) == [warning, bold]
+  expect notes(tab) == [warning(), bold_note] and notes(other) == [warning(), bold_note]
 }
 
 test "Thicken mends a later line, and leaves a kept one thin and kept" {
@@ -277,7 +237,7 @@ test "Thicken mends a later line, and leaves a kept one thin and kept" {
   draw_whisker(tab, y: 90.0)
   tab.click("Thicken")
   expect_kept(tab)
-  face = first_face(tab)
+  face = drawn_design(tab).first
   depths = [20, 85].map(top => List.filled_by(10, i => face.is_ink(85, top + i)).count(it => it))
   expect depths == [2, 4]
 }
@@ -302,7 +262,7 @@ test "a drawing that was saved with nothing beside it opens with nothing kept" {
   }
 
   reload(other)
-  expect notes(other) == [if is_current { kept } else { warning }, bold]
+  expect notes(other) == [if is_current { kept_note } else { warning() }, bold_note]
 }
 
 test "a line can be kept when storage is full" {
@@ -335,9 +295,9 @@ test "all three buttons fit the note on a phone, and work by keyboard" {
   expect_inside_note(tab, "Show it again")
   expect tab.is_focused("Show it again")
   tab.press("space")
-  expect notes(tab) == [warning, bold] and tab.is_focused("Keep")
+  expect notes(tab) == [warning(), bold_note] and tab.is_focused("Keep")
   for key in ["shift+tab", "enter"] { tab.press(key) }
-  expect notes(tab) == [bold, bold]
+  expect notes(tab) == [bold_note, bold_note]
 }
 
 // The first face is cleared, or else a blank mask, in which case the brush erases.
@@ -365,14 +325,14 @@ test "a line that was kept at wider stripes is ringed once it's a hairline, unti
   draw_level(tab, true, 6, 85.0, 30.0)
   tab.click(in_row("The first face", "Keep"))
   tab.type("Stripe spacing", "8")
-  expect notes(tab) == [bold, bold]
+  expect notes(tab) == [bold_note, bold_note]
   draw_level(tab, false, 10, 88.0, 40.0)
-  expect notes(tab) == [warning, bold] and rings(tab).size == 8 and is_red_along(tab, 82.0)
+  expect notes(tab) == [warning(), bold_note] and ring_count(tab) == 8 and is_red_along(tab, 82.0)
   expect print_warnings(tab) == [print_warning("first")]
   reload(tab)
-  expect notes(tab) == [warning, bold] and rings(tab).size == 8
+  expect notes(tab) == [warning(), bold_note] and ring_count(tab) == 8
   tab.click("Keep")
-  expect notes(tab) == [kept, bold] and rings(tab).is_empty()
+  expect notes(tab) == [kept_note, bold_note] and ring_count(tab) == 0
 }
 
 test "a kept line or gap is ringed once it's narrowed, and Undo brings the wider one back kept" {
@@ -382,11 +342,11 @@ test "a kept line or gap is ringed once it's narrowed, and Undo brings the wider
   draw_level(tab, is_ink, 3, 85.5, 30.0)
   tab.click("Keep")
   draw_level(tab, not is_ink, 10, 90.0, 40.0)
-  expect notes(tab) == [warning, bold] and is_red_along(tab, 84.0)
+  expect notes(tab) == [warning(), bold_note] and is_red_along(tab, 84.0)
   tab.click("Undo")
-  expect notes(tab) == [kept, bold] and rings(tab).is_empty()
+  expect notes(tab) == [kept_note, bold_note] and ring_count(tab) == 0
   tab.click("Redo")
-  expect notes(tab) == [warning, bold] and is_red_along(tab, 84.0)
+  expect notes(tab) == [warning(), bold_note] and is_red_along(tab, 84.0)
 }
 
 test "a bold line beside a kept one rings nothing, and shortening it rings no more than its end" {
@@ -395,7 +355,7 @@ test "a bold line beside a kept one rings nothing, and shortening it rings no mo
   draw_level(tab, true, 3, 85.5, 30.0)
   tab.click("Keep")
   draw_level(tab, true, 10, 98.0, 30.0)
-  expect notes(tab) == [kept, bold]
+  expect notes(tab) == [kept_note, bold_note]
   tab.click("Erase")
   draw_line(tab, "first", (115.0, 85.5), (100.0, 85.5))
   expect color_on_pad(tab, "first", 97.0, 85.0) == "paper"
@@ -418,11 +378,11 @@ test "Thicken takes nothing from kept whiskers, and leaves a ring that it can't 
 
   tab.click("Keep")
   tab.click("Mirror")
-  drawn = first_face(tab)
+  drawn = drawn_design(tab).first
   tab.type("Brush", "2")
   draw_line(tab, "first", (F64(column), 55.0), (F64(column), 115.0))
   tab.click("Thicken")
-  after = first_face(tab)
+  after = drawn_design(tab).first
   expect every i in 0..cell_count { after.cells[i] or not drawn.cells[i] }
   expect List.filled_by(20, i => after.is_ink(column - 10 + i, 57)).count(it => it) == spacing / 2
   expect buttons(tab) == (if is_cleared { ["Show it again"] } else { ["Thicken", "Keep"] })
@@ -440,7 +400,7 @@ fn open_with_kept_line() -> BrowserTab {
 
 // Counts the cells of ink down the middle of the first face.
 fn depth_at_middle(tab: BrowserTab) -> Int {
-  face = first_face(tab)
+  face = drawn_design(tab).first
   List.filled_by(170, y => face.is_ink(85, y)).count(it => it)
 }
 
@@ -448,24 +408,24 @@ test "Thicken widens a kept line that wider stripes have ringed, and Undo brings
   set_time_limit(120s)
   tab = open_with_kept_line()
   tab.type("Stripe spacing", "12")
-  expect rings(tab).size == 8
+  expect ring_count(tab) == 8
   tab.click("Thicken")
-  expect depth_at_middle(tab) == 6 and notes(tab)[0] == bold
+  expect depth_at_middle(tab) == 6 and notes(tab)[0] == bold_note
   tab.click("Undo")
-  expect depth_at_middle(tab) == 2 and rings(tab).size == 8
+  expect depth_at_middle(tab) == 2 and ring_count(tab) == 8
   tab.click("Undo")
-  expect tab.texts(css(".slider b"))[1] == "0.8 mm" and notes(tab)[0] == kept
+  expect tab.texts(css(".slider b"))[1] == "0.8 mm" and notes(tab)[0] == kept_note
 }
 
 test "keeps that can't be read only bring the rings back, and the line can be kept again" {
   set_time_limit(120s)
   tab = open_with_kept_line()
-  drawn = first_face(tab)
+  drawn = drawn_design(tab).first
   tab.store(:unsent, "kept", "not what was saved")
   reload(tab)
   expect not tab.has_text(css("body"), "couldn't be read")
-  expect first_face(tab) == drawn and rings(tab).size == 8
+  expect drawn_design(tab).first == drawn and ring_count(tab) == 8
   tab.click("Keep")
   reload(tab)
-  expect notes(tab)[0] == kept
+  expect notes(tab)[0] == kept_note
 }

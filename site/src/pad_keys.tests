@@ -1,9 +1,8 @@
 import random
 import test_tabs { BrowserTab, in_row }
-import ./code { from_code }
 import ./face { Face }
 import ./geometry { point }
-import ./helpers/workshop_page { color_on_pad, draw_line, open_empty_workshop }
+import ./helpers/workshop_page { color_on_pad, draw_line, drawn_design, open_empty_workshop }
 
 with test_tabs
 
@@ -20,11 +19,6 @@ fn move_by(tab: BrowserTab, cells: Int, back: Str, forward: Str) {
   key = if cells < 0 { back } else { forward }
   for _ in 0..cells.abs() / 5 { tab.press(key) }
   for _ in 0..cells.abs() % 5 { tab.press("shift+{key}") }
-}
-
-fn second_face(tab: BrowserTab) -> Face? {
-  tab.click("Copy a link for a friend")
-  from_code(try (try tab.copied()).cut('#').1)?.second
 }
 
 test "the keys draw the very strokes that a mouse does, with any brush, each as a step to undo" {
@@ -59,9 +53,9 @@ test "the keys draw the very strokes that a mouse does, with any brush, each as 
     y += down
   }
 
-  expect second_face(tab) == face and face != before
+  expect drawn_design(tab).second == face and face != before
   tab.press("ctrl+z")
-  expect second_face(tab) == before
+  expect drawn_design(tab).second == before
 }
 
 test "someone who draws with a mouse makes no mark by pressing the space bar" {

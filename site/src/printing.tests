@@ -2,23 +2,25 @@ import test_tabs { BrowserTab, css, in_row, role }
 import ./code { to_code }
 import ./face { Face }
 import ./helpers/kit { Kit }
+import ./helpers/print_dialog { download_small, draft_tag, print_warning, read_tag }
 import ./helpers/theater_page { open_theater, settle, solve, tone_on_face }
 import ./helpers/workshop_page {
-  color_on_pad, draw_line, from_middle, open_unmirrored_workshop, open_workshop,
+  bold_note, color_on_pad, draw_line, from_middle, link, notes, open_unmirrored_workshop,
+  open_workshop, ring_count,
 }
 import ./masks { Act, sample_design }
 import ./outlines { outlines_of }
 
 with test_tabs
 
+fn small_kit(tab: BrowserTab) -> Kit { Kit([download_small(tab)], 1.0) }
+
 test "the sheet downloads, and prints alone at its true size" {
   set_time_limit(120s)
   tab = open_workshop()
   tab.click("Print on film")
-  settle()
+  (svg, outlines) = (download_small(tab), outlines_of(sample_design()))
   expect tab.count(css("dialog .alert")) == 0
-  tab.click("Download SVG")
-  (svg, outlines) = (tab.downloads()[0].text(), outlines_of(sample_design()))
   (front, some(back)) = svg.cut_text(`id="back"`) else panic("the sheet has a back fan")
   expect front.contains(`xmlns="http://www.w3.org/2000/svg"`)
   expect front.contains(outlines.front) and back.contains(outlines.back)
@@ -40,9 +42,7 @@ test "the downloaded sheet shows both faces when it's laid by its own marks" {
   set_time_limit(120s)
   tab = open_workshop()
   tab.click("Print on film")
-  settle()
-  tab.click("Download SVG")
-  Kit([tab.downloads()[0].text()], 1.0).expect_faces(sample_design())
+  small_kit(tab).expect_faces(sample_design())
 }
 
 test "large is two sheets, which download by name and show the same faces at the same angles" {
@@ -85,21 +85,6 @@ test "the dialog gives the face's width, the spacing and the pin error, as they'
   }
 }
 
-// Reads the tag from both fans, and closes the dialog.
-fn read_tag(tab: BrowserTab) -> Text {
-  settle()
-  [front, back] = tab.texts(css(".tag")) else panic("each fan has a tag")
-  expect front == back
-  tab.click("Close")
-  front
-}
-
-fn draft_tag(tab: BrowserTab, size: Str) -> Text {
-  tab.click("Print on film")
-  tab.click(size)
-  read_tag(tab)
-}
-
 test "the tag stays the same until the drawing, the pivot or the size changes" {
   set_time_limit(120s)
   tab = open_workshop()
@@ -120,8 +105,7 @@ test "Thicken gives the sample the very same cells at the widest stripes" {
   expect draft_tag(tab, "Small") == "31D2FF"
   tab.type("Stripe spacing", "16")
   for title in ["The first face", "The second face"] { tab.click(in_row(title, "Thicken")) }
-  bold = "Every detail is bold enough for these stripes."
-  expect tab.texts(css(".verdict p")) == [bold, bold]
+  expect notes(tab) == [bold_note, bold_note]
   expect draft_tag(tab, "Small") == "029D5B" and draft_tag(tab, "Large") == "2E9FC4"
 }
 
@@ -133,23 +117,20 @@ test "Thicken gives a V with a line across it the very same cells" {
   draw_line(tab, "first", from_middle(0.1, 6.1), from_middle(13.1, -11.1))
   tab.type("Brush", "3")
   draw_line(tab, "first", from_middle(-16.1, 0.1), from_middle(16.1, 2.3))
-  expect tab.count(css(".pad circle")) == 23 and draft_tag(tab, "Small") == "AB8F63"
+  expect ring_count(tab) == 23 and draft_tag(tab, "Small") == "AB8F63"
   tab.click("Thicken")
-  expect tab.count(css(".pad circle")) == 0 and draft_tag(tab, "Small") == "2367D0"
+  expect ring_count(tab) == 0 and draft_tag(tab, "Small") == "2367D0"
 }
 
 test "the size is no part of the design" {
   set_time_limit(120s)
   tab = open_workshop()
-  tab.click("Copy a link for a friend")
-  link = tab.copied()
-  tab.set_clipboard("")
+  before = link(tab)
   tab.click("Print on film")
   tab.click("Large")
   tab.click("Close")
   expect tab.is_disabled("Undo") and tab.stored(:unsent, "design") is none
-  tab.click("Copy a link for a friend")
-  expect tab.copied() == link
+  expect link(tab) == before
   tab.click("Print on film")
   expect tab.attribute("Small", "aria-pressed") == "true"
 }
@@ -162,18 +143,12 @@ test "the maker is warned again before printing" {
   expect tab.has_text(css("dialog .alert"), "Some of the first face is too fine")
 }
 
-fn download_small(tab: BrowserTab) -> Kit {
-  settle()
-  tab.click("Download SVG")
-  Kit([tab.downloads().last()?.text() else panic("a sheet was downloaded")], 1.0)
-}
-
 test "a mask can be printed only while both its faces are found, and its sheet names them" {
   set_time_limit(120s)
   tab = open_theater()
   solve(tab)
   tab.click("Print this pair")
-  kit = download_small(tab)
+  kit = small_kit(tab)
   expect tab.texts(css(".sheet text", showing: "Face"))
     == ["Face 1: Comedy, 17° left", "Face 2: Tragedy, 14° right"]
   kit.expect_faces(Act.player.design(), names: ("Comedy", "Tragedy"))
@@ -224,11 +199,10 @@ test "a friend's pair prints, with its warning at both sizes" {
   tab = open_theater(address: "/#{to_code(gift)}")
   solve(tab)
   tab.click("Print this pair")
-  download_small(tab).expect_faces(gift)
+  small_kit(tab).expect_faces(gift)
   for size in ["Large", "Small"] {
     tab.click(size)
-    expect tab.texts(css("dialog .alert"))
-      == ["Some of the first face is too fine for the stripes, and may be lost."]
+    expect tab.texts(css("dialog .alert")) == [print_warning("first")]
     expect tab.is_enabled("Print")
   }
 }
@@ -254,11 +228,11 @@ test "the stage prints the pair that's on it, though the drawing has changed sin
   tab.click(in_row("The first face", "Invert"))
   tab.click("Print on film")
   sample = sample_design()
-  download_small(tab).expect_faces(Design { ..sample, first: sample.first.inverted() })
+  small_kit(tab).expect_faces(Design { ..sample, first: sample.first.inverted() })
   new_tag = read_tag(tab)
 
   tab.click("Find the faces")
   tab.click("Print this pair")
-  download_small(tab).expect_faces(sample)
+  small_kit(tab).expect_faces(sample)
   expect read_tag(tab) != new_tag
 }

@@ -4,7 +4,7 @@ import ./design { Design }
 import ./face { Face }
 import ./helpers/workshop_page {
   color_on_pad, draw_line, from_middle, open_empty_workshop, open_unmirrored_workshop,
-  open_workshop, pad, point_on_pad,
+  open_workshop, pad, point_on_pad, reload,
 }
 
 with test_tabs
@@ -29,8 +29,7 @@ test "a stroke is one step to undo, and the drawing outlasts a reload" {
   tab.press("ctrl+z")
   expect color_on_pad(tab, "first", 50.0, 40.0) == "paper"
   tab.click("Redo")
-  tab.reload()
-  tab.click("Make your own")
+  reload(tab)
   expect color_on_pad(tab, "first", 50.0, 90.0) == "ink"
 }
 
@@ -73,8 +72,7 @@ test "the drawing outlasts a browser that is killed" {
   draw_line(tab, "first", (50.0, 40.0), (50.0, 100.0))
   restarted = open_tab("/", browser: "restarted")
   for key in tab.stored_keys(:unsent) { restarted.store(:unsent, key, tab.stored(:unsent, key)) }
-  restarted.reload()
-  restarted.click("Make your own")
+  reload(restarted)
   expect color_on_pad(restarted, "first", 50.0, 45.0) == "ink"
 }
 
@@ -89,8 +87,7 @@ test "a drawing that an earlier version saved can be carried on" {
   tab.click("Undo")
   expect [50.0, 120.0].map(x => color_on_pad(tab, "first", x, 45.0)) == ["ink", "paper"]
   tab.click("Redo")
-  tab.reload()
-  tab.click("Make your own")
+  reload(tab)
   expect [50.0, 120.0].map(x => color_on_pad(tab, "first", x, 45.0)) == ["paper", "ink"]
 }
 
@@ -98,8 +95,7 @@ test "a saved drawing that can't be read is put aside, and the maker is told" {
   set_time_limit(120s)
   (tab, saved) = (open_workshop(), `"2.8.55.from.tomorrow"`)
   tab.store(:unsent, "design", saved)
-  tab.reload()
-  tab.click("Make your own")
+  reload(tab)
   is_told = tab.count(css(".alert"), showing: "couldn't be read") == 1
   tab.click(in_row("The first face", "Clear"))
   expect tab.stored(:unsent, "design.unread") == saved

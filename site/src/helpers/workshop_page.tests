@@ -1,5 +1,7 @@
-// Helpers with which page tests draw.
+// Helpers with which page tests draw, and read back the drawing and what is said of it.
 import test_tabs { BrowserTab, css, in_row }
+import ../code { from_code }
+import ../design { Design }
 import ./theater_page { open_theater }
 
 pub fn open_workshop() -> BrowserTab {
@@ -45,3 +47,35 @@ pub fn color_on_pad(tab: BrowserTab, name: Str, x: F64, y: F64) -> Text {
   color = tab.color_at(pad(name), (x + 0.5) * scale, (y + 0.5) * scale)
   if color.r < 100 { "ink" } else if color.g < 100 { "red" } else { "paper" }
 }
+
+pub fn reload(tab: BrowserTab) {
+  tab.reload()
+  tab.click("Make your own")
+}
+
+pub fn link(tab: BrowserTab) -> Text {
+  tab.set_clipboard("")
+  tab.click("Copy a link for a friend")
+  tab.copied() else panic("a link was copied")
+}
+
+pub fn link_code(tab: BrowserTab) -> Text { link(tab).cut('#').1 else panic("a link has a code") }
+
+// A link holds every cell of the design.
+pub fn drawn_design(tab: BrowserTab) -> Design {
+  from_code(link_code(tab)) else panic("a link has a design")
+}
+
+pub const bold_note = "Every detail is bold enough for these stripes."
+pub const kept_note = "Fine detail kept."
+pub const empty_note = "There's nothing to hide yet. Two eyes and a mouth will do."
+
+pub fn warning(width: Str = "1.6 mm") -> Text {
+  "The parts ringed in red are under {width} wide, which is too fine for these stripes."
+}
+
+pub fn notes(tab: BrowserTab) -> List<Text> { tab.texts(css(".verdict p")) }
+
+pub fn buttons(tab: BrowserTab) -> List<Text> { tab.texts(css(".verdict button")) }
+
+pub fn ring_count(tab: BrowserTab) -> Int { tab.count(css(".pad circle")) }
