@@ -135,14 +135,6 @@ test "the size is no part of the design" {
   expect tab.attribute("Small", "aria-pressed") == "true"
 }
 
-test "the maker is warned again before printing" {
-  set_time_limit(120s)
-  tab = open_workshop()
-  tab.type("Stripe spacing", "16")
-  tab.click("Print on film")
-  expect tab.has_text(css("dialog .alert"), "Some of the first face is too fine")
-}
-
 test "a mask can be printed only while both its faces are found, and its sheet names them" {
   set_time_limit(120s)
   tab = open_theater()

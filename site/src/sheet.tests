@@ -17,10 +17,11 @@ fn kit_without_stripes(size: PrintSize, secret: Secret) -> Kit {
   kit_of(size, Outlines { back: "", front: "" }, secret, names: ("Mischief", "Tragedy"))
 }
 
-// These seeds put the pivot furthest out, and the angles furthest apart or closest together.
+// These seeds put the pivot furthest out, and the angles furthest apart or closest together. The
+// last pair has the usual spacing and The Player's angles.
 test "pinned by its targets and turned to its marks, each size shows each face" {
   set_time_limit(120s)
-  (spacing, seed) = each((6, 22_209), (10, 1276), (16, 36_579))
+  (spacing, seed) = each((6, 22_209), (10, 1276), (16, 36_579), (8, 11))
   design = checkered(spacing, u16(seed))
   kit_of(each(PrintSize.small, PrintSize.large), outlines_of(design), design.secret())
     .expect_faces(design)

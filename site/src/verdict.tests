@@ -35,7 +35,7 @@ test "a thin smile that's carved in a mask is still open from tip to tip once it
   }
 }
 
-test "a line that suits fine stripes is too fine for coarse ones" {
+test "a line that suits fine stripes is too fine for coarse ones, in print too" {
   set_time_limit(120s)
   tab = open_empty_workshop()
   tab.type("Brush", "6")
@@ -44,6 +44,7 @@ test "a line that suits fine stripes is too fine for coarse ones" {
   tab.type("Stripe spacing", "14")
   expect tab.texts(css(".slider b")) == ["2.4 mm", "1.4 mm"]
   expect notes(tab) == [warning(width: "2.8 mm"), empty_note]
+  expect print_warnings(tab) == [print_warning("first")]
 }
 
 test "the pad and the print dialog both pass a bold face, and both warn of a thin nose" {
