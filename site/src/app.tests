@@ -57,12 +57,3 @@ test "a broken link says so, and opens the first pair" {
   expect tab.has_text(css(".toast"), "That link has no fans in it.")
   expect tab.attribute("The Player", "aria-pressed") == "true"
 }
-
-test "both rooms fit a phone" {
-  set_time_limit(120s)
-  tab = open_theater()
-  tab.resize(360, 740)
-  expect not tab.overflows_horizontally(css("html"))
-  tab.click("Make your own")
-  expect not tab.overflows_horizontally(css("html"))
-}

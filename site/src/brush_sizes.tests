@@ -16,7 +16,7 @@ fn Trial.mark(edit self, from: Point, to: Point, brush: F64) {
   line(edit @face, @pose.to_stage(from), @pose.to_stage(to), brush, is_ink: @is_ink)
 }
 
-fn Trial.is_reported(self) -> Bool { too_fine(@face, @spacing).has(true) }
+fn Trial.is_too_fine(self) -> Bool { too_fine(@face, @spacing).has(true) }
 
 // Tries each spacing in each color. `share` is from 0 to 1, for a test to size its mark by.
 fn for_trials(seed: u64, try_one: fn(edit Trial, F64)) {
@@ -42,7 +42,7 @@ fn Trial.bold_brush(self, share: F64) -> F64 {
 
 type Shape = dot | straight | curved
 
-test "a lone dot, line or gentle curve from a bold brush is never reported" (seed: u64, size: u8) {
+test "a lone dot, line or gentle curve from a bold brush is never too fine" (seed: u64, size: u8) {
   set_time_limit(120s)
   shape = each(Shape.dot, Shape.straight, Shape.curved)
   step = if shape == :dot { 0.0 } else { 2.0 - F64(size) / 150.0 }
@@ -50,7 +50,7 @@ test "a lone dot, line or gentle curve from a bold brush is never reported" (see
   path = List.filled_by(13, i => step * F64(i - 6)).map(x => point(x, bend * x * x))
   for_trials(seed, (edit trial, share) => {
     for i in 1..path.size { trial.mark(path[i - 1], path[i], trial.bold_brush(share)) }
-    expect not trial.is_reported()
+    expect not trial.is_too_fine()
   })
 }
 
@@ -70,12 +70,12 @@ test "the smallest bold dot passes wherever it lies in a cell" {
   }
 }
 
-test "a lone dot or line from a brush under two stripes wide is reported" (seed: u64, size: u8) {
+test "a lone dot or line from a brush under two stripes wide is too fine" (seed: u64, size: u8) {
   set_time_limit(120s)
   for_trials(seed, (edit trial, share) => {
     widest = trial.two_stripes() - 0.4
     trial.mark(Point {}, point(F64(size) / 16.0, 0.0), widest - (widest - 0.8) * share * share)
-    expect trial.is_reported()
+    expect trial.is_too_fine()
   })
 }
 
@@ -96,7 +96,7 @@ test "a diagonal 0.4 mm under two stripes can have the very cells of one that is
   expect faces[0] == faces[1]
 }
 
-test "every cell of a thin line or gap is reported, at any slant" (seed: u64) {
+test "every cell of a thin line or gap is too fine, at any slant" (seed: u64) {
   set_time_limit(120s)
   for_trials(seed, (edit trial, share) => {
     (ground, gauge) = (copy trial.face, Gauge(trial.spacing))
@@ -113,14 +113,14 @@ test "every cell of a thin line or gap is reported, at any slant" (seed: u64) {
 fn Trial.marked_cells(self) -> Int { @face.cells.count(is_ink => is_ink == @is_ink) }
 
 // A speck that lands on fewer than its usual four cells may only fill a step in the ragged edge.
-test "a whole speck that touches a bold dot is reported" (seed: u64) {
+test "a whole speck that touches a bold dot is too fine" (seed: u64) {
   set_time_limit(120s)
   for_trials(seed, (edit trial, share) => {
     speck = point(trial.bold_brush(share) / 2.0 + 0.4, 0.0)
     trial.mark(Point {}, Point {}, trial.bold_brush(share))
     in_dot = trial.marked_cells()
     trial.mark(speck, speck, 0.8)
-    expect trial.is_reported() or trial.marked_cells() - in_dot < 4
+    expect trial.is_too_fine() or trial.marked_cells() - in_dot < 4
   })
 }
 

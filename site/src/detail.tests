@@ -6,8 +6,8 @@ fn count_too_fine(face: Face, spacing: Spacing) -> Int {
   too_fine(face, spacing).count(is_fine => is_fine)
 }
 
-// The middle of each cell that is reported, in millimeters from the pad's middle.
-fn reported(face: Face, spacing: Spacing) -> List<Point> {
+// The middle of each cell that is too fine, in millimeters from the pad's middle.
+fn fine_places(face: Face, spacing: Spacing) -> List<Point> {
   var places = List<Point>()
   for i, is_fine in too_fine(face, spacing) {
     if is_fine {
@@ -39,22 +39,22 @@ test "a line or a gap has to be two stripes wide" {
   expect too_fine(thin, spacing)[80 * 170 + 50]
 }
 
-test "one speck is reported, and nothing around it" {
+test "one speck is too fine, and nothing around it" {
   face = Face.inked_where((x, y) => x == 30 and y == 90)
   expect count_too_fine(face, 6) == 1 and too_fine(face, 6)[90 * 170 + 30]
 }
 
-test "a whisker on a bold shape is reported for its whole length" {
+test "a whisker on a bold shape is too fine for its whole length" {
   face = Face.inked_where((x, y) => (40 <= x < 60 and 70 <= y < 90) or (60 <= x < 75 and y == 80))
   expect count_too_fine(face, 6) == 15
 }
 
-test "eyes and a mouth from the usual brush are bold, and only a thin nose is reported" {
+test "eyes and a mouth from the usual brush are bold, and only a thin nose is too fine" {
   var face = eyes_and_mouth()
   expect count_too_fine(face, 8) == 0
   line(edit face, point(0.0, -4.0), point(0.0, 4.0), 0.8)
   expect count_too_fine(face, 8) == 2 * 22
-  expect reported(face, 8).all(at => at.x.abs() < 0.4 and at.y.abs() < 4.4)
+  expect fine_places(face, 8).all(at => at.x.abs() < 0.4 and at.y.abs() < 4.4)
 }
 
 test "a dot from the usual brush is bold, whether it's inked or erased" {
@@ -64,24 +64,24 @@ test "a dot from the usual brush is bold, whether it's inked or erased" {
   expect count_too_fine(face, spacing) == 0
 }
 
-test "a speck or a pinhole from the finest brush is reported" {
+test "a speck or a pinhole from the finest brush is too fine" {
   is_ink = each(true, false)
   var face = ground_for(is_ink)
   dab(edit face, Point {}, 0.8, is_ink: is_ink)
   expect count_too_fine(face, 8) == 4
 }
 
-test "a narrow gap between two bold lines is reported, and their round ends aren't" {
+test "a narrow gap between two bold lines is too fine, and their round ends aren't" {
   var face = Face.blank()
   for x in [-2.4, 2.4] { line(edit face, point(x, -10.0), point(x, 10.0), 4.0) }
-  expect reported(face, 8).count(at => at.y.abs() < 10.0) == 2 * 50
-  expect reported(face, 8).all(at => at.x.abs() < 0.4)
+  expect fine_places(face, 8).count(at => at.y.abs() < 10.0) == 2 * 50
+  expect fine_places(face, 8).all(at => at.x.abs() < 0.4)
 }
 
-test "a whisker on a big dot is reported, and the rest of the dot's edge isn't" {
+test "a whisker on a big dot is too fine, and the rest of the dot's edge isn't" {
   var face = Face.blank()
   dab(edit face, Point {}, 12.0)
   line(edit face, Point {}, point(0.0, -9.0), 0.8)
-  expect reported(face, 8).count(at => at.y < -6.4) == 2 * 7
-  expect reported(face, 8).all(at => at.x.abs() < 0.8 and at.y < -6.0)
+  expect fine_places(face, 8).count(at => at.y < -6.4) == 2 * 7
+  expect fine_places(face, 8).all(at => at.x.abs() < 0.8 and at.y < -6.0)
 }

@@ -11,7 +11,7 @@ import ./secret { Expression }
 // Lengths are in cells, and a line runs along its pose's y axis.
 const half_length = 40.0
 
-// Widens a line a little at a time, until nothing but its ends is reported.
+// Widens a line a little at a time, until nothing but its ends is too fine.
 fn finest_line(pose: Pose, spacing: Spacing, is_ink: Bool) -> Face {
   gauge = Gauge(spacing)
   (from, to) =
@@ -27,7 +27,7 @@ fn finest_line(pose: Pose, spacing: Spacing, is_ink: Bool) -> Face {
     width += 0.1
   }
 
-  panic("a bold line is reported")
+  panic("a bold line is too fine")
 }
 
 // How many percent are dark in a band one stripe wide, this many stripes to one side of the line.

@@ -1,34 +1,17 @@
 // "Keep" and "Show it again", as a maker meets them. The pads count in cells of 0.4 mm.
 import test_tabs { BrowserTab, css, in_row, open_tab, role }
-import ./face { cell_count }
+import ./helpers/kept_detail {
+  draw_whisker, expect_kept, open_ground, open_sample, open_with_kept_line, open_with_kept_whisker,
+}
 import ./helpers/print_dialog { download_small, print_warning, print_warnings }
 import ./helpers/theater_page { settle, solve }
 import ./helpers/workshop_page {
-  bold_note, buttons, color_on_pad, draw_line, drawn_design, empty_note, from_middle, kept_note,
-  link, link_code, notes, open_unmirrored_workshop, open_workshop, reload, ring_count, warning,
+  bold_note, buttons, color_on_pad, draw_line, drawn_design, empty_note, kept_note, link, link_code,
+  notes, reload, ring_count, warning,
 }
 import ./mend { mended }
 
 with test_tabs
-
-fn open_sample() -> BrowserTab {
-  tab = open_workshop()
-  tab.click("Mirror")
-  tab
-}
-
-// It's level, centered and 12 mm long, from the 0.8 mm brush.
-fn draw_whisker(tab: BrowserTab, name: Str = "first", y: F64 = 25.0) {
-  tab.type("Brush", "2")
-  draw_line(tab, name, (70.0, y), (100.0, y))
-}
-
-fn open_with_kept_whisker() -> BrowserTab {
-  tab = open_sample()
-  draw_whisker(tab)
-  tab.click("Keep")
-  tab
-}
 
 // The middle of each ring, as "x,y".
 fn rings(tab: BrowserTab) -> List<Text> {
@@ -38,12 +21,6 @@ fn rings(tab: BrowserTab) -> List<Text> {
   })
 }
 
-fn expect_kept(tab: BrowserTab) {
-  expect notes(tab) == [kept_note, bold_note] and buttons(tab) == ["Show it again"]
-  expect ring_count(tab) == 0 and tab.count(css(".too-fine")) == 0
-  expect color_on_pad(tab, "first", 85.0, 25.0) == "ink"
-}
-
 // The fans' preview, in a line of pixels down across the whisker.
 fn fans_across_whisker(tab: BrowserTab) -> List<Int> {
   settle()
@@ -51,6 +28,33 @@ fn fans_across_whisker(tab: BrowserTab) -> List<Int> {
   scale = tab.bounding_box(fans).width / 680.0
   List.filled_by(24, i => Int(tab.color_at(fans, 340.0 * scale, F64(88 + i) * scale).a))
 }
+
+fn link_and_sheet(tab: BrowserTab) -> (Text, Text) {
+  tab.click("Print on film")
+  sheet = download_small(tab)
+  tab.click("Close")
+  (link(tab), sheet)
+}
+
+fn rub_out_whisker(tab: BrowserTab) {
+  tab.click("Erase")
+  tab.type("Brush", "10")
+  draw_line(tab, "first", (70.0, 25.0), (100.0, 25.0))
+  tab.click("Ink")
+}
+
+// A level line from one side of the pad's middle to the other.
+fn draw_level(tab: BrowserTab, is_ink: Bool, brush: Int, y: F64, reach: F64) {
+  tab.click(if is_ink { "Ink" } else { "Erase" })
+  tab.type("Brush", "{brush}")
+  draw_line(tab, "first", (85.0 - reach, y), (85.0 + reach, y))
+}
+
+fn is_red_along(tab: BrowserTab, y: F64) -> Bool {
+  [56.0, 70.0, 85.0, 100.0, 113.0].all(x => color_on_pad(tab, "first", x, y) == "red")
+}
+
+// Keeping changes the warning, and nothing else.
 
 test "Keep takes the rings and the red off the pad, and leaves the fans as they were" {
   set_time_limit(120s)
@@ -66,25 +70,6 @@ test "Keep takes the rings and the red off the pad, and leaves the fans as they 
   expect fans.has(0) and fans.has(255) and fans_across_whisker(tab) == fans
 }
 
-test "a kept line outlasts a dot, Undo, Redo, a new pivot, the stage and a reload" {
-  set_time_limit(120s)
-  tab = open_with_kept_whisker()
-  tab.type("Brush", "10")
-  draw_line(tab, "first", (85.0, 75.0), (85.0, 75.0))
-  expect_kept(tab)
-  for (step, dot) in [("Undo", "paper"), ("Redo", "ink"), ("New pivot and angles", "ink")] {
-    tab.click(step)
-    expect_kept(tab)
-    expect color_on_pad(tab, "first", 85.0, 75.0) == dot
-  }
-
-  tab.click("Try it on the stage")
-  tab.click("Make your own")
-  expect_kept(tab)
-  reload(tab)
-  expect_kept(tab)
-}
-
 test "Show it again brings back the same rings for good, and Thicken then does as it did" {
   set_time_limit(120s)
   tab = open_sample()
@@ -97,13 +82,6 @@ test "Show it again brings back the same rings for good, and Thicken then does a
   expect rings(tab) == before and notes(tab) == [warning(), bold_note]
   tab.click("Thicken")
   expect drawn_design(tab).first == mended(face, 8) and notes(tab) == [bold_note, bold_note]
-}
-
-fn link_and_sheet(tab: BrowserTab) -> (Text, Text) {
-  tab.click("Print on film")
-  sheet = download_small(tab)
-  tab.click("Close")
-  (link(tab), sheet)
 }
 
 test "keeping changes neither the link nor the sheet, and is no step to undo" {
@@ -152,11 +130,38 @@ test "Print this pair warns of a kept line, in a friend's pair or the maker's ow
   expect_kept(tab)
 }
 
-fn rub_out_whisker(tab: BrowserTab) {
-  tab.click("Erase")
+// It's the detail that is kept, and only for the stripes that it was seen in.
+
+test "a kept line outlasts a dot, Undo, Redo, a new pivot, the stage and a reload" {
+  set_time_limit(120s)
+  tab = open_with_kept_whisker()
   tab.type("Brush", "10")
-  draw_line(tab, "first", (70.0, 25.0), (100.0, 25.0))
-  tab.click("Ink")
+  draw_line(tab, "first", (85.0, 75.0), (85.0, 75.0))
+  expect_kept(tab)
+  for (step, dot) in [("Undo", "paper"), ("Redo", "ink"), ("New pivot and angles", "ink")] {
+    tab.click(step)
+    expect_kept(tab)
+    expect color_on_pad(tab, "first", 85.0, 75.0) == dot
+  }
+
+  tab.click("Try it on the stage")
+  tab.click("Make your own")
+  expect_kept(tab)
+  reload(tab)
+  expect_kept(tab)
+}
+
+test "fine detail that's drawn after Keep is ringed alone, and can be kept too" {
+  set_time_limit(120s)
+  tab = open_with_kept_whisker()
+  draw_whisker(tab, y: 90.0)
+  expect notes(tab) == [warning(), bold_note] and buttons(tab) == ["Thicken", "Keep"]
+  expect [25.0, 90.0].map(y => color_on_pad(tab, "first", 85.0, y)) == ["ink", "red"]
+  expect rings(tab) == ["69.5,89.5", "77.5,89.5", "85.5,89.5", "93.5,89.5", "100.5,90.5"]
+  tab.click("Keep")
+  expect_kept(tab)
+  tab.click("Show it again")
+  expect [25.0, 90.0].map(y => color_on_pad(tab, "first", 85.0, y)) == ["red", "red"]
 }
 
 test "a face whose kept line is rubbed out, or that is cleared, has its usual note" {
@@ -173,18 +178,64 @@ test "a face whose kept line is rubbed out, or that is cleared, has its usual no
   expect buttons(tab).is_empty()
 }
 
-test "fine detail that's drawn after Keep is ringed alone, and can be kept too" {
+test "wider stripes ring a kept line until they're set back" {
   set_time_limit(120s)
   tab = open_with_kept_whisker()
-  draw_whisker(tab, y: 90.0)
-  expect notes(tab) == [warning(), bold_note] and buttons(tab) == ["Thicken", "Keep"]
-  expect [25.0, 90.0].map(y => color_on_pad(tab, "first", 85.0, y)) == ["ink", "red"]
-  expect rings(tab) == ["69.5,89.5", "77.5,89.5", "85.5,89.5", "93.5,89.5", "100.5,90.5"]
-  tab.click("Keep")
+  for (spacing, color) in [("10", "red"), ("6", "ink"), ("8", "ink")] {
+    tab.type("Stripe spacing", spacing)
+    expect color_on_pad(tab, "first", 85.0, 25.0) == color
+  }
+
   expect_kept(tab)
-  tab.click("Show it again")
-  expect [25.0, 90.0].map(y => color_on_pad(tab, "first", 85.0, y)) == ["red", "red"]
 }
+
+// A kept detail is ringed where it's narrowed.
+
+test "a kept line or gap is ringed once it's narrowed, and Undo brings the wider one back kept" {
+  set_time_limit(120s)
+  is_ink = each(true, false)
+  tab = open_ground(is_ink)
+  draw_level(tab, is_ink, 3, 85.5, 30.0)
+  tab.click("Keep")
+  draw_level(tab, not is_ink, 10, 90.0, 40.0)
+  expect notes(tab) == [warning(), bold_note] and is_red_along(tab, 84.0)
+  tab.click("Undo")
+  expect notes(tab) == [kept_note, bold_note] and ring_count(tab) == 0
+  tab.click("Redo")
+  expect notes(tab) == [warning(), bold_note] and is_red_along(tab, 84.0)
+}
+
+test "a line that was kept at wider stripes is ringed once it's a hairline, until it's kept again" {
+  set_time_limit(120s)
+  tab = open_ground(true)
+  tab.type("Stripe spacing", "16")
+  draw_level(tab, true, 6, 85.0, 30.0)
+  tab.click(in_row("The first face", "Keep"))
+  tab.type("Stripe spacing", "8")
+  expect notes(tab) == [bold_note, bold_note]
+  draw_level(tab, false, 10, 88.0, 40.0)
+  expect notes(tab) == [warning(), bold_note] and ring_count(tab) == 8 and is_red_along(tab, 82.0)
+  expect print_warnings(tab) == [print_warning("first")]
+  reload(tab)
+  expect notes(tab) == [warning(), bold_note] and ring_count(tab) == 8
+  tab.click("Keep")
+  expect notes(tab) == [kept_note, bold_note] and ring_count(tab) == 0
+}
+
+test "a bold line beside a kept one rings nothing, and shortening it rings no more than its end" {
+  set_time_limit(120s)
+  tab = open_ground(true)
+  draw_level(tab, true, 3, 85.5, 30.0)
+  tab.click("Keep")
+  draw_level(tab, true, 10, 98.0, 30.0)
+  expect notes(tab) == [kept_note, bold_note]
+  tab.click("Erase")
+  draw_line(tab, "first", (115.0, 85.5), (100.0, 85.5))
+  expect color_on_pad(tab, "first", 97.0, 85.0) == "paper"
+  for x in 55..=90 by 5 { expect color_on_pad(tab, "first", F64(x), 85.0) == "ink" }
+}
+
+// Undo and Redo bring a detail back kept.
 
 test "a line that's drawn where a kept one was is ringed, and Undo brings the first back kept" {
   set_time_limit(120s)
@@ -218,6 +269,8 @@ test "Undo and Redo take back neither Keep nor Show it again" {
   expect_kept(tab)
 }
 
+// What is kept is saved beside the drawing.
+
 test "two tabs share what is kept, and keeping in one leaves the other its Undo" {
   set_time_limit(120s)
   (tab, other) = (open_sample(), open_sample())
@@ -229,28 +282,6 @@ test "two tabs share what is kept, and keeping in one leaves the other its Undo"
   other.click("Show it again")
   tab.click("Undo")
   expect notes(tab) == [warning(), bold_note] and notes(other) == [warning(), bold_note]
-}
-
-test "Thicken mends a later line, and leaves a kept one thin and kept" {
-  set_time_limit(120s)
-  tab = open_with_kept_whisker()
-  draw_whisker(tab, y: 90.0)
-  tab.click("Thicken")
-  expect_kept(tab)
-  face = drawn_design(tab).first
-  depths = [20, 85].map(top => List.filled_by(10, i => face.is_ink(85, top + i)).count(it => it))
-  expect depths == [2, 4]
-}
-
-test "wider stripes ring a kept line until they're set back" {
-  set_time_limit(120s)
-  tab = open_with_kept_whisker()
-  for (spacing, color) in [("10", "red"), ("6", "ink"), ("8", "ink")] {
-    tab.type("Stripe spacing", spacing)
-    expect color_on_pad(tab, "first", 85.0, 25.0) == color
-  }
-
-  expect_kept(tab)
 }
 
 test "a drawing that was saved with nothing beside it opens with nothing kept" {
@@ -265,158 +296,6 @@ test "a drawing that was saved with nothing beside it opens with nothing kept" {
   expect notes(other) == [if is_current { kept_note } else { warning() }, bold_note]
 }
 
-test "a line can be kept when storage is full" {
-  set_time_limit(120s)
-  tab = open_sample()
-  tab.set_storage_full(true)
-  draw_whisker(tab)
-  tab.click("Keep")
-  draw_line(tab, "first", (50.0, 90.0), (50.0, 90.0))
-  tab.click("Undo")
-  expect_kept(tab)
-}
-
-fn expect_inside_note(tab: BrowserTab, button: Str) {
-  (note, box) = (tab.bounding_box(css(".easel:first-child .verdict")), tab.bounding_box(button))
-  expect note.x <= box.x and box.x + box.width <= note.x + note.width
-  expect note.y <= box.y and box.y + box.height <= note.y + note.height
-  expect not tab.overflows_horizontally(button) and not tab.overflows_horizontally(css("html"))
-}
-
-test "all three buttons fit the note on a phone, and work by keyboard" {
-  set_time_limit(120s)
-  tab = open_sample()
-  tab.resize(390, 1400)
-  draw_whisker(tab)
-  for button in ["Thicken", "Keep"] { expect_inside_note(tab, button) }
-  tab.focus(css(".easel:first-child .keys"))
-  for key in ["tab", "tab", "enter"] { tab.press(key) }
-  expect_kept(tab)
-  expect_inside_note(tab, "Show it again")
-  expect tab.is_focused("Show it again")
-  tab.press("space")
-  expect notes(tab) == [warning(), bold_note] and tab.is_focused("Keep")
-  for key in ["shift+tab", "enter"] { tab.press(key) }
-  expect notes(tab) == [bold_note, bold_note]
-}
-
-// The first face is cleared, or else a blank mask, in which case the brush erases.
-fn open_ground(is_ink: Bool) -> BrowserTab {
-  tab = open_sample()
-  tab.click(in_row("The first face", if is_ink { "Clear" } else { "Carve a mask" }))
-  tab
-}
-
-// A level line from one side of the pad's middle to the other.
-fn draw_level(tab: BrowserTab, is_ink: Bool, brush: Int, y: F64, reach: F64) {
-  tab.click(if is_ink { "Ink" } else { "Erase" })
-  tab.type("Brush", "{brush}")
-  draw_line(tab, "first", (85.0 - reach, y), (85.0 + reach, y))
-}
-
-fn is_red_along(tab: BrowserTab, y: F64) -> Bool {
-  [56.0, 70.0, 85.0, 100.0, 113.0].all(x => color_on_pad(tab, "first", x, y) == "red")
-}
-
-test "a line that was kept at wider stripes is ringed once it's a hairline, until it's kept again" {
-  set_time_limit(120s)
-  tab = open_ground(true)
-  tab.type("Stripe spacing", "16")
-  draw_level(tab, true, 6, 85.0, 30.0)
-  tab.click(in_row("The first face", "Keep"))
-  tab.type("Stripe spacing", "8")
-  expect notes(tab) == [bold_note, bold_note]
-  draw_level(tab, false, 10, 88.0, 40.0)
-  expect notes(tab) == [warning(), bold_note] and ring_count(tab) == 8 and is_red_along(tab, 82.0)
-  expect print_warnings(tab) == [print_warning("first")]
-  reload(tab)
-  expect notes(tab) == [warning(), bold_note] and ring_count(tab) == 8
-  tab.click("Keep")
-  expect notes(tab) == [kept_note, bold_note] and ring_count(tab) == 0
-}
-
-test "a kept line or gap is ringed once it's narrowed, and Undo brings the wider one back kept" {
-  set_time_limit(120s)
-  is_ink = each(true, false)
-  tab = open_ground(is_ink)
-  draw_level(tab, is_ink, 3, 85.5, 30.0)
-  tab.click("Keep")
-  draw_level(tab, not is_ink, 10, 90.0, 40.0)
-  expect notes(tab) == [warning(), bold_note] and is_red_along(tab, 84.0)
-  tab.click("Undo")
-  expect notes(tab) == [kept_note, bold_note] and ring_count(tab) == 0
-  tab.click("Redo")
-  expect notes(tab) == [warning(), bold_note] and is_red_along(tab, 84.0)
-}
-
-test "a bold line beside a kept one rings nothing, and shortening it rings no more than its end" {
-  set_time_limit(120s)
-  tab = open_ground(true)
-  draw_level(tab, true, 3, 85.5, 30.0)
-  tab.click("Keep")
-  draw_level(tab, true, 10, 98.0, 30.0)
-  expect notes(tab) == [kept_note, bold_note]
-  tab.click("Erase")
-  draw_line(tab, "first", (115.0, 85.5), (100.0, 85.5))
-  expect color_on_pad(tab, "first", 97.0, 85.0) == "paper"
-  for x in 55..=90 by 5 { expect color_on_pad(tab, "first", F64(x), 85.0) == "ink" }
-}
-
-test "Thicken takes nothing from kept whiskers, and leaves a ring that it can't clear without that" {
-  set_time_limit(120s)
-  (spacing, column, is_cleared) = each((8, 97, true), (8, 115, true), (16, 105, false))
-  tab = open_ground(true)
-  tab.click(in_row("The second face", "Clear"))
-  tab.type("Stripe spacing", "{spacing}")
-  tab.click("Mirror")
-  tab.type("Brush", "20")
-  draw_line(tab, "first", (85.0, 85.0), (85.0, 85.0))
-  tab.type("Brush", "3")
-  for tilt in [-1.0, 0.0, 1.0] {
-    draw_line(tab, "first", (92.5, 85.5 + 5.0 * tilt), (140.0, 85.5 + 15.0 * tilt))
-  }
-
-  tab.click("Keep")
-  tab.click("Mirror")
-  drawn = drawn_design(tab).first
-  tab.type("Brush", "2")
-  draw_line(tab, "first", (F64(column), 55.0), (F64(column), 115.0))
-  tab.click("Thicken")
-  after = drawn_design(tab).first
-  expect every i in 0..cell_count { after.cells[i] or not drawn.cells[i] }
-  expect List.filled_by(20, i => after.is_ink(column - 10 + i, 57)).count(it => it) == spacing / 2
-  expect buttons(tab) == (if is_cleared { ["Show it again"] } else { ["Thicken", "Keep"] })
-  expect print_warnings(tab) == (if is_cleared { [] } else { [print_warning("first")] })
-}
-
-// It's level, centered and 24 mm long, from the 0.8 mm brush, and both faces are otherwise blank.
-fn open_with_kept_line() -> BrowserTab {
-  tab = open_unmirrored_workshop()
-  tab.type("Brush", "2")
-  draw_line(tab, "first", from_middle(-12.0, 0.0), from_middle(12.0, 0.0))
-  tab.click("Keep")
-  tab
-}
-
-// Counts the cells of ink down the middle of the first face.
-fn depth_at_middle(tab: BrowserTab) -> Int {
-  face = drawn_design(tab).first
-  List.filled_by(170, y => face.is_ink(85, y)).count(it => it)
-}
-
-test "Thicken widens a kept line that wider stripes have ringed, and Undo brings it back kept" {
-  set_time_limit(120s)
-  tab = open_with_kept_line()
-  tab.type("Stripe spacing", "12")
-  expect ring_count(tab) == 8
-  tab.click("Thicken")
-  expect depth_at_middle(tab) == 6 and notes(tab)[0] == bold_note
-  tab.click("Undo")
-  expect depth_at_middle(tab) == 2 and ring_count(tab) == 8
-  tab.click("Undo")
-  expect tab.texts(css(".slider b"))[1] == "0.8 mm" and notes(tab)[0] == kept_note
-}
-
 test "keeps that can't be read only bring the rings back, and the line can be kept again" {
   set_time_limit(120s)
   tab = open_with_kept_line()
@@ -428,4 +307,15 @@ test "keeps that can't be read only bring the rings back, and the line can be ke
   tab.click("Keep")
   reload(tab)
   expect notes(tab)[0] == kept_note
+}
+
+test "a line can be kept when storage is full" {
+  set_time_limit(120s)
+  tab = open_sample()
+  tab.set_storage_full(true)
+  draw_whisker(tab)
+  tab.click("Keep")
+  draw_line(tab, "first", (50.0, 90.0), (50.0, 90.0))
+  tab.click("Undo")
+  expect_kept(tab)
 }

@@ -1,7 +1,9 @@
-// The stage on a touch screen. A finger on the stage moves a fan, so the page has to scroll
-// elsewhere.
-import test_tabs { BrowserTab, css, open_blank_tab }
-import ./helpers/theater_page { screen, settle }
+// How both rooms fit each size of screen. A finger on the stage moves a fan, so on a touch screen
+// the page has to scroll elsewhere.
+import test_tabs { BrowserTab, css, in_row, open_blank_tab }
+import ./helpers/kept_detail { draw_whisker, expect_kept, open_sample }
+import ./helpers/theater_page { open_theater, screen, settle }
+import ./helpers/workshop_page { bold_note, notes, open_workshop, warning }
 
 with test_tabs
 
@@ -33,6 +35,13 @@ fn swipe(tab: BrowserTab, x: F64, from: F64, to: F64) {
 
 fn shows_the_game(tab: BrowserTab, height: Int) -> Bool {
   [css(".proscenium"), css(".cue"), css(".heat")].all(target => is_in_view(tab, target, height))
+}
+
+fn expect_inside_note(tab: BrowserTab, button: Str) {
+  (note, box) = (tab.bounding_box(css(".easel:first-child .verdict")), tab.bounding_box(button))
+  expect note.x <= box.x and box.x + box.width <= note.x + note.width
+  expect note.y <= box.y and box.y + box.height <= note.y + note.height
+  expect not tab.overflows_horizontally(button) and not tab.overflows_horizontally(css("html"))
 }
 
 test "on a phone held sideways, the stage is all in view, and swipes reach the hints and come back" {
@@ -86,4 +95,45 @@ test "any screen has a strip to swipe on, and a sideways one shows the whole gam
       }
     }
   }
+}
+
+test "both rooms fit a phone" {
+  set_time_limit(120s)
+  tab = open_theater()
+  tab.resize(360, 740)
+  expect not tab.overflows_horizontally(css("html"))
+  tab.click("Make your own")
+  expect not tab.overflows_horizontally(css("html"))
+}
+
+test "the two faces' titles and buttons are laid out alike, however wide the window is" {
+  set_time_limit(120s)
+  tab = open_workshop()
+  for width in [320, 360, 390, 420, 511, 512, 800, 1280] {
+    tab.resize(width, 800)
+    [first, second] = ["The first face", "The second face"].map(title => {
+      top = tab.bounding_box(css("h2", text: title)).y
+      buttons = ["Clear", "Invert", "Carve a mask"][..]
+      buttons.map(button => (tab.bounding_box(in_row(title, button)).y - top).round())
+    }) else panic("there are two faces")
+
+    expect first == second
+  }
+}
+
+test "all three buttons fit the note on a phone, and work by keyboard" {
+  set_time_limit(120s)
+  tab = open_sample()
+  tab.resize(390, 1400)
+  draw_whisker(tab)
+  for button in ["Thicken", "Keep"] { expect_inside_note(tab, button) }
+  tab.focus(css(".easel:first-child .keys"))
+  for key in ["tab", "tab", "enter"] { tab.press(key) }
+  expect_kept(tab)
+  expect_inside_note(tab, "Show it again")
+  expect tab.is_focused("Show it again")
+  tab.press("space")
+  expect notes(tab) == [warning(), bold_note] and tab.is_focused("Keep")
+  for key in ["shift+tab", "enter"] { tab.press(key) }
+  expect notes(tab) == [bold_note, bold_note]
 }

@@ -1,3 +1,4 @@
+// The rules of "Thicken", without a page. thicken_button.tests has it as a maker meets it.
 import random
 import ./helpers/faces { dab, eyes_and_mouth, ground_for, line }
 import ./detail { nib_width, too_fine }
@@ -7,12 +8,108 @@ import ./kept_cells { KeptCells }
 import ./masks { blank_mask }
 import ./patches { cells_around }
 
+fn with_path(take face: Face, path: [Point], brush: F64, is_ink: Bool = true) -> Face {
+  for i in 1..path.size { line(edit face, path[i - 1], path[i], brush, is_ink: is_ink) }
+  face
+}
+
+// A stroke that meets or crosses the pad's middle makes a V or an X while Mirror is on.
+type Shape = straight | curve | vee | cross
+
+fn Shape.path(self, width: F64, height: F64) -> List<Point> {
+  (left, right) = (point(-width, height), point(width, height))
+  match self {
+    :straight => [left, right]
+    :curve => List.filled_by(13, i => point(F64(2 * i - 12), height * F64((i - 6).pow(2)) / 36.0))
+    :vee => [left, Point {}, right]
+    :cross => [left, left.times(-1.0), Point {}, right, right.times(-1.0)]
+  }
+}
+
+data Scribble { from: (u8, u8), to: (u8, u8), width: u8, is_ink: Bool }
+
+fn scribbled(take face: Face, scribbles: [Scribble]) -> Face {
+  for it in scribbles {
+    (from, to) = (point(F64(it.from.0), F64(it.from.1)), point(F64(it.to.0), F64(it.to.1)))
+    face.stroke(from, to, F64(1 + it.width % 16), it.is_ink)
+  }
+
+  face
+}
+
+// Six whiskers from the 1.2 mm brush, whose roots are close together on either side of a nose.
+fn cat(is_ink: Bool) -> Face {
+  var face = ground_for(is_ink)
+  dab(edit face, point(0.0, 0.0), 8.0, is_ink: is_ink)
+  for side in [-1.0, 1.0] {
+    for tilt in [-1.0, 0.0, 1.0] {
+      (root, tip) = (point(3.0 * side, 2.0 * tilt + 0.2), point(22.0 * side, 6.0 * tilt + 0.2))
+      line(edit face, root, tip, 1.2, is_ink: is_ink)
+    }
+  }
+
+  face
+}
+
+// Whether all that was drawn still has its color, and is joined up by cells of that color.
+fn is_whole(face: Face, drawn: Face, is_ink: Bool) -> Bool {
+  first = drawn.cells.find(true) else panic("something was drawn")
+  var reached = Face.blank()
+  var waiting: List<(Int, Int)> = [(first % cells_across, first / cells_across)]
+  while waiting.pop() is some((x, y)) {
+    if face.is_ink(x, y) != is_ink or reached.is_ink(x, y) or not is_on_pad(x, y) { continue }
+    reached.set(x, y, true)
+    waiting.extend([(x - 1, y), (x + 1, y), (x, y - 1), (x, y + 1)])
+  }
+
+  every i in 0..cell_count { reached.cells[i] or not drawn.cells[i] }
+}
+
+fn is_cleared(face: Face, spacing: Spacing, kept: KeptCells) -> Bool {
+  not kept.without_stale(face, spacing).standings(face, spacing).has(:ringed)
+}
+
+// Runs from 2 mm before the pad's middle, toward one side.
+fn middle_row(face: Face, side: Int, is_ink: Bool) -> Text {
+  columns = List.filled_by(22, i => if side > 0 { 80 + i } else { 89 - i })
+  columns.map(x => if face.is_ink(x, 85) == is_ink { "#" } else { "." }).join("")
+}
+
+fn count_across(face: Face, y: Int, is_ink: Bool) -> Int {
+  List.filled_by(30, i => face.is_ink(70 + i, y)).count(it => it == is_ink)
+}
+
+// Counts the cells that differ, other than in some columns.
+fn changes_outside(face: Face, other: Face, left: Int, right: Int) -> Int {
+  changed =
+    Face.inked_where((x, y) => not (left <= x < right) and face.is_ink(x, y) != other.is_ink(x, y))
+  changed.cells.count(it => it)
+}
+
+// Thicken clears the warning.
+
 test "a thin line or gap is widened to two stripes, and no further" {
   is_ink = each(true, false)
   face = mended(Face.inked_where((x, y) => (40 <= x < 130 and y == 80) == is_ink), 8)
   expect face.is_ink(85, 80) == is_ink
   expect List.filled_by(40, i => face.is_ink(85, 60 + i)).count(it => it == is_ink) == 4
 }
+
+test "any scribble can be mended" (scribbles: List<Scribble>, coarseness: u8) {
+  set_time_limit(120s)
+  (face, spacing) = (scribbled(Face.blank(), scribbles), 6 + 2 * Int(coarseness % 6))
+  expect not too_fine(mended(face, spacing), spacing).has(true)
+}
+
+test "a hole gives way by a cell if its wall at the pad's rim can't be mended otherwise" {
+  var face = ground_for(false)
+  dab(edit face, point(17.779, -22.385), 6.0, is_ink: false)
+  after = mended(face, 12)
+  expect too_fine(face, 12).has(true) and not too_fine(after, 12).has(true)
+  expect after.cells.count(it => it) == face.cells.count(it => it) + 1
+}
+
+// It leaves a bold mark alone. brush_sizes.tests also tries that between dots of every size.
 
 test "a bold drawing is left alone" {
   face = Face.inked_where((x, y) => 40 <= x < 60 and 70 <= y < 90)
@@ -50,38 +147,7 @@ test "a thin line is cut where two bold dots leave it no room to grow" {
   expect after.is_ink(85, 70) == is_ink and after.is_ink(85, 100) == is_ink
 }
 
-// Runs from 2 mm before the pad's middle, toward one side.
-fn middle_row(face: Face, side: Int, is_ink: Bool) -> Text {
-  columns = List.filled_by(22, i => if side > 0 { 80 + i } else { 89 - i })
-  columns.map(x => if face.is_ink(x, 85) == is_ink { "#" } else { "." }).join("")
-}
-
-test "a hole gives way by a cell if its wall at the pad's rim can't be mended otherwise" {
-  var face = ground_for(false)
-  dab(edit face, point(17.779, -22.385), 6.0, is_ink: false)
-  after = mended(face, 12)
-  expect too_fine(face, 12).has(true) and not too_fine(after, 12).has(true)
-  expect after.cells.count(it => it) == face.cells.count(it => it) + 1
-}
-
-// Whether all that was drawn still has its color, and is joined up by cells of that color.
-fn is_whole(face: Face, drawn: Face, is_ink: Bool) -> Bool {
-  first = drawn.cells.find(true) else panic("something was drawn")
-  var reached = Face.blank()
-  var waiting: List<(Int, Int)> = [(first % cells_across, first / cells_across)]
-  while waiting.pop() is some((x, y)) {
-    if face.is_ink(x, y) != is_ink or reached.is_ink(x, y) or not is_on_pad(x, y) { continue }
-    reached.set(x, y, true)
-    waiting.extend([(x - 1, y), (x + 1, y), (x, y - 1), (x, y + 1)])
-  }
-
-  every i in 0..cell_count { reached.cells[i] or not drawn.cells[i] }
-}
-
-fn with_path(take face: Face, path: [Point], brush: F64, is_ink: Bool = true) -> Face {
-  for i in 1..path.size { line(edit face, path[i - 1], path[i], brush, is_ink: is_ink) }
-  face
-}
+// It never breaks a lone line.
 
 test "a thin smile or slit that's carved in a mask comes out whole" {
   path: List<Point> = match each(0..3) {
@@ -94,19 +160,6 @@ test "a thin smile or slit that's carved in a mask comes out whole" {
   after = mended(with_path(blank_mask(), path, 0.8, is_ink: false), spacing)
   expect is_whole(after, with_path(Face.blank(), path, 0.8), false)
   expect not too_fine(after, spacing).has(true)
-}
-
-// A stroke that meets or crosses the pad's middle makes a V or an X while Mirror is on.
-type Shape = straight | curve | vee | cross
-
-fn Shape.path(self, width: F64, height: F64) -> List<Point> {
-  (left, right) = (point(-width, height), point(width, height))
-  match self {
-    :straight => [left, right]
-    :curve => List.filled_by(13, i => point(F64(2 * i - 12), height * F64((i - 6).pow(2)) / 36.0))
-    :vee => [left, Point {}, right]
-    :cross => [left, left.times(-1.0), Point {}, right, right.times(-1.0)]
-  }
 }
 
 test "any lone thin line comes out whole, inked or carved, at any slant and spacing" (seed: u64) {
@@ -130,40 +183,7 @@ test "two thin lines that are too close to grow apart are run together, and neit
   expect is_whole(mended(if is_ink { copy drawn } else { drawn.inverted() }, 8), drawn, is_ink)
 }
 
-data Scribble { from: (u8, u8), to: (u8, u8), width: u8, is_ink: Bool }
-
-fn scribbled(take face: Face, scribbles: [Scribble]) -> Face {
-  for it in scribbles {
-    (from, to) = (point(F64(it.from.0), F64(it.from.1)), point(F64(it.to.0), F64(it.to.1)))
-    face.stroke(from, to, F64(1 + it.width % 16), it.is_ink)
-  }
-
-  face
-}
-
-test "any scribble can be mended" (scribbles: List<Scribble>, coarseness: u8) {
-  set_time_limit(120s)
-  (face, spacing) = (scribbled(Face.blank(), scribbles), 6 + 2 * Int(coarseness % 6))
-  expect not too_fine(mended(face, spacing), spacing).has(true)
-}
-
-// Six whiskers from the 1.2 mm brush, whose roots are close together on either side of a nose.
-fn cat(is_ink: Bool) -> Face {
-  var face = ground_for(is_ink)
-  dab(edit face, point(0.0, 0.0), 8.0, is_ink: is_ink)
-  for side in [-1.0, 1.0] {
-    for tilt in [-1.0, 0.0, 1.0] {
-      (root, tip) = (point(3.0 * side, 2.0 * tilt + 0.2), point(22.0 * side, 6.0 * tilt + 0.2))
-      line(edit face, root, tip, 1.2, is_ink: is_ink)
-    }
-  }
-
-  face
-}
-
-fn is_cleared(face: Face, spacing: Spacing, kept: KeptCells) -> Bool {
-  not kept.without_stale(face, spacing).standings(face, spacing).has(:ringed)
-}
+// It takes nothing from what is kept.
 
 test "kept whiskers are exactly as they were when a later line is thickened, joined to them or not" {
   (is_ink, start) = (each(true, false), each(3.0, 12.0))
@@ -174,17 +194,6 @@ test "kept whiskers are exactly as they were when a later line is thickened, joi
   expect is_cleared(after, 8, kept) and count_across(after, 130, is_ink) == 4
   expect changes_outside(after, cat(is_ink), 80, 90) == 0
   expect changes_outside(mended(face, 8), cat(is_ink), 80, 90) > 100
-}
-
-fn count_across(face: Face, y: Int, is_ink: Bool) -> Int {
-  List.filled_by(30, i => face.is_ink(70 + i, y)).count(it => it == is_ink)
-}
-
-// Counts the cells that differ, other than in some columns.
-fn changes_outside(face: Face, other: Face, left: Int, right: Int) -> Int {
-  changed =
-    Face.inked_where((x, y) => not (left <= x < right) and face.is_ink(x, y) != other.is_ink(x, y))
-  changed.cells.count(it => it)
 }
 
 test "a thin line grows away from a kept one beside it, though both hang from the same bar" {

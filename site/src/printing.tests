@@ -4,10 +4,7 @@ import ./face { Face }
 import ./helpers/kit { Kit }
 import ./helpers/print_dialog { download_small, draft_tag, print_warning, read_tag }
 import ./helpers/theater_page { open_theater, settle, solve, tone_on_face }
-import ./helpers/workshop_page {
-  bold_note, color_on_pad, draw_line, from_middle, link, notes, open_unmirrored_workshop,
-  open_workshop, ring_count,
-}
+import ./helpers/workshop_page { color_on_pad, draw_line, link, open_workshop }
 import ./masks { Act, sample_design }
 import ./outlines { outlines_of }
 
@@ -96,30 +93,6 @@ test "the tag stays the same until the drawing, the pivot or the size changes" {
   tags.push(draft_tag(tab, "Small"))
   tags.push(draft_tag(tab, "Large"))
   expect Set.of(tags).size == 4
-}
-
-// A tag stands for every cell of both faces, so these two pin all that Thicken does to them.
-test "Thicken gives the sample the very same cells at the widest stripes" {
-  set_time_limit(120s)
-  tab = open_workshop()
-  expect draft_tag(tab, "Small") == "31D2FF"
-  tab.type("Stripe spacing", "16")
-  for title in ["The first face", "The second face"] { tab.click(in_row(title, "Thicken")) }
-  expect notes(tab) == [bold_note, bold_note]
-  expect draft_tag(tab, "Small") == "029D5B" and draft_tag(tab, "Large") == "2E9FC4"
-}
-
-test "Thicken gives a V with a line across it the very same cells" {
-  set_time_limit(120s)
-  tab = open_unmirrored_workshop()
-  tab.type("Brush", "2")
-  draw_line(tab, "first", from_middle(-14.1, -9.9), from_middle(0.1, 6.1))
-  draw_line(tab, "first", from_middle(0.1, 6.1), from_middle(13.1, -11.1))
-  tab.type("Brush", "3")
-  draw_line(tab, "first", from_middle(-16.1, 0.1), from_middle(16.1, 2.3))
-  expect ring_count(tab) == 23 and draft_tag(tab, "Small") == "AB8F63"
-  tab.click("Thicken")
-  expect ring_count(tab) == 0 and draft_tag(tab, "Small") == "2367D0"
 }
 
 test "the size is no part of the design" {

@@ -1,5 +1,5 @@
 // The harm that the warning is there to prevent, stated without the nib or the bulges: a thin line
-// or gap that goes unreported.
+// or gap that goes unnoticed.
 part of detail
 
 pub type Run = upright | level
@@ -12,8 +12,8 @@ spec fn has_wall(face: Face, x: Position, y: Position, run: Run, aside: Int) -> 
   }
 }
 
-// An upright or level line or gap that is under two stripes wide is always reported.
-pub proof fn thin_lines_are_reported(
+// An upright or level line or gap that is under two stripes wide is always too fine.
+pub proof fn thin_lines_are_too_fine(
   face: Face,
   spacing: Spacing,
   cell: Int,
@@ -51,7 +51,7 @@ pub proof fn thin_lines_are_reported(
     prove face.is_ink(x + left + across, y + top + down) != face.is_ink(x, y)
   }
 
-  reported_unless_beside_nib(face, spacing, cell)
+  too_fine_unless_beside_nib(face, spacing, cell)
 }
 
 // The points between two parallel lines. They count in cells, from the middle of some cell.
@@ -73,9 +73,9 @@ spec fn slack(spacing: Spacing) -> Int {
   if spacing == 8 or spacing == 14 { 6 } else { 4 }
 }
 
-// A line or gap at any slant is reported if it's thinner by that much, wherever it keeps to a
+// A line or gap at any slant is too fine if it's thinner by that much, wherever it keeps to a
 // straight strip and nothing else of its color is within 3.2 mm both across and down.
-pub proof fn slanted_lines_are_reported(face: Face, spacing: Spacing, cell: Int, strip: Strip) {
+pub proof fn slanted_lines_are_too_fine(face: Face, spacing: Spacing, cell: Int, strip: Strip) {
   spec x = cell % cells_across
   spec y = cell / cells_across
 
@@ -102,7 +102,7 @@ pub proof fn slanted_lines_are_reported(face: Face, spacing: Spacing, cell: Int,
       and strip.has(left + other_column, top + other_row))
   }
 
-  reported_unless_beside_nib(face, spacing, cell)
+  too_fine_unless_beside_nib(face, spacing, cell)
 }
 
 // How many cells the nib's outermost rows and columns lack at each end.
@@ -152,7 +152,7 @@ proof fn nib_is_wider(spacing: Spacing, strip: Strip) {
 }
 
 // Whatever a cell is let off for, a whole nib of its color lies over it or right beside it.
-proof fn reported_unless_beside_nib(face: Face, spacing: Spacing, cell: Int) {
+proof fn too_fine_unless_beside_nib(face: Face, spacing: Spacing, cell: Int) {
   spec x = cell % cells_across
   spec y = cell / cells_across
   spec width = nib_width(spacing)

@@ -1,4 +1,4 @@
-import test_tabs { css, in_row }
+import test_tabs { css }
 import ./helpers/print_dialog { print_warning, print_warnings }
 import ./helpers/workshop_page {
   bold_note, color_on_pad, draw_line, empty_note, notes, open_empty_workshop, ring_count, warning,
@@ -19,20 +19,6 @@ test "a thin line is marked on its own face, until it's thickened" {
   expect color_on_pad(tab, "second", 50.0, 70.0) == "ink"
   tab.click("Undo")
   expect notes(tab) == [empty_note, warning()]
-}
-
-test "a thin smile that's carved in a mask is still open from tip to tip once it's thickened" {
-  set_time_limit(120s)
-  tab = open_empty_workshop()
-  tab.click(in_row("The first face", "Carve a mask"))
-  tab.type("Brush", "2")
-  draw_line(tab, "first", (85.0, 110.0), (115.0, 105.0))
-  tab.click("Thicken")
-  expect notes(tab) == [bold_note, empty_note]
-  for i in -10..10 {
-    aside = 3.0 * F64(i)
-    expect color_on_pad(tab, "first", 85.0 + aside, (109.5 - aside.abs() / 6.0).round()) == "paper"
-  }
 }
 
 test "a line that suits fine stripes is too fine for coarse ones, in print too" {

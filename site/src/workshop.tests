@@ -159,18 +159,3 @@ test "a maker can go on drawing when storage is full" {
   draw_line(tab, "first", (50.0, 40.0), (50.0, 100.0))
   expect color_on_pad(tab, "first", 50.0, 70.0) == "ink"
 }
-
-test "the two faces' titles and buttons are laid out alike, however wide the window is" {
-  set_time_limit(120s)
-  tab = open_workshop()
-  for width in [320, 360, 390, 420, 511, 512, 800, 1280] {
-    tab.resize(width, 800)
-    [first, second] = ["The first face", "The second face"].map(title => {
-      top = tab.bounding_box(css("h2", text: title)).y
-      buttons = ["Clear", "Invert", "Carve a mask"][..]
-      buttons.map(button => (tab.bounding_box(in_row(title, button)).y - top).round())
-    }) else panic("there are two faces")
-
-    expect first == second
-  }
-}
