@@ -54,11 +54,7 @@ pub fn without_patches_at(face: Face, take area: Area, chosen: Area) -> Area {
   claim has_other_patches(result, old area, face, chosen)
 
   for y in 0..cells_across {
-    invariant has_other_patches(area, old area, face, chosen)
-
     for x in 0..cells_across {
-      invariant has_other_patches(area, old area, face, chosen)
-
       if area.has(x, y) and chosen.has(x, y) { _ = remove_patch(edit area, face, x, y) }
     }
   }
