@@ -17,12 +17,28 @@ pub fn Area.empty() -> Area { Area { cells: List.filled(cell_count, false) } }
 pub fn Area.whole_pad() -> Area { Area.on_pad_where((_, _) => true) }
 
 pub fn Area.on_pad_where(has_cell: fn(Int, Int) -> Bool) -> Area {
-  cells = List.filled_by(cell_count, i => {
-    (x, y) = (i % cells_across, i / cells_across)
-    is_on_pad(x, y) and has_cell(x, y)
-  })
+  claim every i in 0..cell_count {
+    result.cells[i]
+      == (is_on_pad(i % cells_across, i / cells_across)
+        and has_cell(i % cells_across, i / cells_across))
+  }
 
-  Area { cells }
+  // In a browser these loops are quicker than List.filled_by.
+  var area = Area.empty()
+  for y in 0..cells_across {
+    for x in 0..cells_across {
+      invariant every i in 0..cell_count {
+        area.cells[i]
+          == (i < y * cells_across + x
+            and is_on_pad(i % cells_across, i / cells_across)
+            and has_cell(i % cells_across, i / cells_across))
+      }
+
+      if has_cell(x, y) { area.add(x, y) }
+    }
+  }
+
+  area
 }
 
 pub fn Area.is_empty(self) -> Bool { not @cells.has(true) }
@@ -35,7 +51,7 @@ pub fn Area.touches(self, x: Int, y: Int) -> Bool {
   neighborhood.any(it => @has(x + it.0, y + it.1))
 }
 
-// Like a brush, these pass over any cell that's off the pad.
+// Like a brush, this passes over any cell that's off the pad.
 pub fn Area.add(edit self, x: Int, y: Int) {
   if is_on_pad(x, y) { @cells[y * cells_across + x] = true }
 }
@@ -45,7 +61,7 @@ pub fn Area.add_all(edit self, patch: Patch) {
 }
 
 pub fn Area.remove(edit self, x: Int, y: Int) {
-  if is_on_pad(x, y) { @cells[y * cells_across + x] = false }
+  if @has(x, y) { @cells[y * cells_across + x] = false }
 }
 
 pub fn Area.union(self, other: Area) -> Area {

@@ -19,7 +19,7 @@ type Kind = thin_and_separate | thin_and_joined | thick
 // kind the longest outline comes first, so a V comes before its wedge.
 pub fn lines_of(face: Face, ringed: Area, width: NibWidth) -> List<Line> {
   slender = with_shoulders(face, narrower_than(face, width + bold_margin), width)
-  joins = with_shoulders(face, Area.whole_pad().without(slender), 1)
+  joins = with_shoulders(face, Area.on_pad_where((x, y) => not slender.has(x, y)), 1)
   in_order = patches_of(face, slender)
     .sorted_by(line => (Int(kind_of(line, ringed, joins)), -outline_length(face, line)))
 

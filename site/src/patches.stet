@@ -29,8 +29,16 @@ pub fn dot(width: Int) -> Patch {
 // The area of all the marks that don't touch `ringed`. A mark is a connected patch of either color,
 // other than the paper that runs off the pad.
 pub fn marks_clear_of(face: Face, ringed: Area) -> Area {
-  chosen = Area.on_pad_where((x, y) => ringed.touches(x, y) or runs_off(face, x, y))
-  without_patches_at(face, Area.whole_pad(), chosen)
+  var marks = Area.whole_pad()
+  for y in 0..cells_across {
+    for x in 0..cells_across {
+      if marks.has(x, y) and (ringed.touches(x, y) or runs_off(face, x, y)) {
+        _ = remove_patch(edit marks, face, x, y)
+      }
+    }
+  }
+
+  marks
 }
 
 fn runs_off(face: Face, x: Int, y: Int) -> Bool {
@@ -92,7 +100,7 @@ fn remove_patch(edit area: Area, face: Face, start_x: Int, start_y: Int) -> Patc
         }
       }
 
-      waiting.extend(neighborhood.map(it => (x + it.0, y + it.1)))
+      for (across, down) in neighborhood { waiting.push((x + across, y + down)) }
     }
   }
 
@@ -101,6 +109,7 @@ fn remove_patch(edit area: Area, face: Face, start_x: Int, start_y: Int) -> Patc
 
 // An area, with all that can be reached from it in this many moves without changing color.
 pub fn with_shoulders(face: Face, take area: Area, reach: Int) -> Area {
+  if area.is_empty() { return area }
   for _ in 0..reach {
     area = Area.on_pad_where((x, y) => {
       neighborhood.any(
